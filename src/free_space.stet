@@ -1,0 +1,46 @@
+// A bin's free space, as a list of its maximal free rectangles: those that keep the padding from
+// every item, and can't be stretched in any direction. They may overlap each other.
+
+import ./geometry { Distance, Rect }
+
+// Takes `used`, and the padding around it, out of the free space.
+pub fn carve(edit free: List<Rect>, used: Rect, padding: Distance) {
+  nearby = free.filter(space => space.gap_to(used) <= padding)
+  free.retain(space => space.gap_to(used) >= padding)
+
+  // Every piece touches the padding, so a space that contains one does too. Only those few are
+  // compared with the pieces.
+  touching = nearby.filter(space => space.gap_to(used) == padding)
+  var pieces = List<Rect>()
+  for space in nearby {
+    if space.gap_to(used) == padding { continue }
+    for piece in pieces_around(space, used, padding) {
+      if not touching.any(other => other.contains(piece)) { add_maximal(edit pieces, piece) }
+    }
+  }
+
+  free.append(pieces)
+}
+
+// Returns what's left of `space` on each of the four sides of `used`, which it's too close to.
+fn pieces_around(space: Rect, used: Rect, padding: Distance) -> List<Rect> {
+  var pieces = List<Rect>()
+  if used.left - space.left > padding { pieces.push(Rect { ..space, right: used.left - padding }) }
+  if space.right - used.right > padding {
+    pieces.push(Rect { ..space, left: used.right + padding })
+  }
+
+  if used.top - space.top > padding { pieces.push(Rect { ..space, bottom: used.top - padding }) }
+  if space.bottom - used.bottom > padding {
+    pieces.push(Rect { ..space, top: used.bottom + padding })
+  }
+
+  pieces
+}
+
+// Adds a piece to a list in which no rectangle contains another, and keeps it that way.
+fn add_maximal(edit pieces: List<Rect>, piece: Rect) {
+  if pieces.any(other => other.contains(piece)) { return }
+  pieces.retain(other => not piece.contains(other))
+  pieces.push(piece)
+}

@@ -1,0 +1,34 @@
+// Sizes and rectangles. Nothing here overflows, even at the largest Int.
+
+pub type Length = Int where it >= 1
+pub type Distance = Int where it >= 0
+
+pub data Extent { width: Length, height: Length }
+
+pub fn Extent.fits_in(self, other: Extent) -> Bool {
+  @width <= other.width and @height <= other.height
+}
+
+// Covers left..right and top..bottom, measured from the top left corner of a bin. The right and
+// bottom edges are just outside it.
+pub data Rect { left: Distance, top: Distance, right: Length, bottom: Length }
+  where left < right and top < bottom
+
+pub fn Rect.at(left: Distance, top: Distance, size: Extent) -> Rect {
+  Rect { left, top, right: left + size.width, bottom: top + size.height }
+}
+
+pub fn Rect.width(self) -> Length { @right - @left }
+pub fn Rect.height(self) -> Length { @bottom - @top }
+pub fn Rect.extent(self) -> Extent { Extent { width: @width(), height: @height() } }
+
+pub fn Rect.contains(self, inner: Rect) -> Bool {
+  @left <= inner.left and inner.right <= @right and @top <= inner.top and inner.bottom <= @bottom
+}
+
+// Returns the wider of the horizontal and vertical gaps, which is negative if the two overlap.
+pub fn Rect.gap_to(self, other: Rect) -> Int {
+  across = max(other.left - @right, @left - other.right)
+  down = max(other.top - @bottom, @top - other.bottom)
+  max(across, down)
+}
