@@ -1,0 +1,71 @@
+fn extent(width: Length, height: Length) -> Extent { Extent { width, height } }
+fn shape(width: Int, height: Int) -> Shape { Shape { width, height } }
+
+// In these tests, an item is just its own shape.
+fn own_shape(item: Shape) -> Shape { item }
+
+fn sheets(width: Length, height: Length, options: Options = Options {}) -> Packer<Shape> {
+  Packer<Shape>.new(own_shape, extent(width, height), options)
+}
+
+// Adds an item, and says what became of it.
+fn offer(edit packer: Packer<Shape>, item: Shape) -> Text {
+  match packer.add(item) {
+    :placed(spot) => "bin {spot.bin} at {spot.rect.left},{spot.rect.top}"
+    :unplaced(unplaced) => unplaced.reason.name
+  }
+}
+
+test "four quarters fill a bin, and a fifth opens another" {
+  var packer = sheets(10, 10)
+  expect packer.bins.is_empty()
+  spots = List.filled_by(5, _ => offer(edit packer, shape(5, 5)))
+  expect spots == ["bin 0 at 0,0", "bin 0 at 5,0", "bin 0 at 0,5", "bin 0 at 5,5", "bin 1 at 0,0"]
+}
+
+test "padding goes between items, and not at the edges" {
+  var packer = sheets(10, 4, Options { padding: 2, max_bins: 1 })
+  expect offer(edit packer, shape(4, 4)) == "bin 0 at 0,0"
+  expect offer(edit packer, shape(5, 4)) == "no_room"
+  expect offer(edit packer, shape(4, 4)) == "bin 0 at 6,0"
+}
+
+test "an item takes the space that fits it most closely" {
+  var packer = sheets(10, 10)
+  expect offer(edit packer, shape(4, 7)) == "bin 0 at 0,0"
+  expect offer(edit packer, shape(3, 3)) == "bin 0 at 0,7"
+}
+
+test "a later item goes back to a gap in an earlier bin" {
+  var packer = sheets(10, 10)
+  expect offer(edit packer, shape(10, 8)) == "bin 0 at 0,0"
+  expect offer(edit packer, shape(10, 8)) == "bin 1 at 0,0"
+  expect offer(edit packer, shape(3, 2)) == "bin 0 at 0,8"
+}
+
+test "an item that can't be placed is handed back, and opens no bin" {
+  var packer = sheets(10, 10)
+  (item, reason) = each(
+    (shape(11, 1), Reason.too_large),
+    (shape(1, Int.max_value()), Reason.too_large),
+    (shape(0, 5), Reason.no_area),
+    (shape(5, Int.min_value()), Reason.no_area),
+  )
+  expect packer.add(item) == :unplaced(Unplaced { item, reason })
+  expect packer.bins.is_empty()
+}
+
+test "with no bins allowed, nothing is placed" {
+  var packer = sheets(10, 10, Options { max_bins: 0 })
+  expect offer(edit packer, shape(1, 1)) == "no_room"
+}
+
+test "the largest sizes and padding don't overflow" {
+  most = Int.max_value()
+  var packer = sheets(most, most, Options { padding: most - 2, max_bins: 1 })
+  expect offer(edit packer, shape(1, most)) == "bin 0 at 0,0"
+  expect offer(edit packer, shape(1, most)) == "bin 0 at {most - 1},0"
+  expect offer(edit packer, shape(1, 1)) == "no_room"
+}
+
+expect "{Reason.too_large}" == "it's too large for an empty bin"
