@@ -13,7 +13,7 @@ pub type Bin<Item: Owned> = bins.Bin<Item>
 pub type Placement<Item: Owned> = bins.Placement<Item>
 
 // What the packer needs to know about an item.
-pub data Shape { width: Int, height: Int }
+pub data Shape { width: Int, height: Int, may_turn: Bool = false }
 
 pub data Options {
   padding: Distance = 0,   // The least gap between two items. An item may touch its bin's edge.
@@ -21,7 +21,7 @@ pub data Options {
 }
 
 // Where an item was put. `bin` is an index into the packer's bins.
-pub data Spot { bin: Size, rect: Rect }
+pub data Spot { bin: Size, rect: Rect, is_turned: Bool }
 
 // Why an item wasn't placed.
 pub type Reason = no_area | too_large | no_room
@@ -61,21 +61,25 @@ pub fn Packer.add(edit self, take item: Item) -> Outcome<Item> {
   shape = @shape_of(item)
   if shape.width < 1 or shape.height < 1 { return :unplaced(Unplaced { item, reason: :no_area }) }
   extent = Extent { width: shape.width, height: shape.height }
-  if not extent.fits_in(@bin_size) { return :unplaced(Unplaced { item, reason: :too_large }) }
-
   for index in 0..@bins.size {
-    rect = bins.find_room(@bins[index], extent) else continue
-    bins.place(edit @bins[index], Placement { item, rect })
-    return :placed(Spot { bin: index, rect })
+    position = bins.find_room(@bins[index], extent, shape.may_turn) else continue
+    bins.place(edit @bins[index], item, position)
+    return :placed(spot_at(index, position))
   }
+
+  var bin = bins.empty<Item>(@bin_size, @options.padding)
+  position = bins.find_room(bin, extent, shape.may_turn)
+    else return :unplaced(Unplaced { item, reason: :too_large })
 
   if @options.max_bins is some(most) and @bins.size >= most {
     return :unplaced(Unplaced { item, reason: :no_room })
   }
 
-  var bin = bins.empty<Item>(@bin_size, @options.padding)
-  rect = bins.find_room(bin, extent) else panic("an empty bin has room for what isn't too large")
-  bins.place(edit bin, Placement { item, rect })
+  bins.place(edit bin, item, position)
   @bins.push(bin)
-  :placed(Spot { bin: @bins.size - 1, rect })
+  :placed(spot_at(@bins.size - 1, position))
+}
+
+fn spot_at(bin: Size, position: bins.Position) -> Spot {
+  Spot { bin, rect: position.rect, is_turned: position.is_turned() }
 }

@@ -1,5 +1,6 @@
 fn extent(width: Length, height: Length) -> Extent { Extent { width, height } }
 fn shape(width: Int, height: Int) -> Shape { Shape { width, height } }
+fn turnable(width: Int, height: Int) -> Shape { Shape { width, height, may_turn: true } }
 
 // In these tests, an item is just its own shape.
 fn own_shape(item: Shape) -> Shape { item }
@@ -11,7 +12,10 @@ fn sheets(width: Length, height: Length, options: Options = Options {}) -> Packe
 // Adds an item, and says what became of it.
 fn offer(edit packer: Packer<Shape>, item: Shape) -> Text {
   match packer.add(item) {
-    :placed(spot) => "bin {spot.bin} at {spot.rect.left},{spot.rect.top}"
+    :placed(spot) => {
+      turn = if spot.is_turned { ", turned" } else { "" }
+      "bin {spot.bin} at {spot.rect.left},{spot.rect.top}{turn}"
+    }
     :unplaced(unplaced) => unplaced.reason.name
   }
 }
@@ -66,6 +70,21 @@ test "the largest sizes and padding don't overflow" {
   expect offer(edit packer, shape(1, most)) == "bin 0 at 0,0"
   expect offer(edit packer, shape(1, most)) == "bin 0 at {most - 1},0"
   expect offer(edit packer, shape(1, 1)) == "no_room"
+}
+
+test "only an item that may turn is turned to fit" {
+  var packer = sheets(10, 4)
+  expect offer(edit packer, shape(3, 8)) == "too_large"
+  expect offer(edit packer, turnable(3, 8)) == "bin 0 at 0,0, turned"
+  rect = Rect { left: 0, top: 0, right: 8, bottom: 3 }
+  expect packer.bins[0].placements == [Placement { item: turnable(3, 8), rect, is_turned: true }]
+}
+
+test "an item is turned for a closer fit, but stays upright in a tie" {
+  var wide = sheets(10, 6), square = sheets(10, 10)
+  expect offer(edit wide, turnable(6, 2)) == "bin 0 at 0,0, turned"
+  expect offer(edit square, turnable(6, 2)) == "bin 0 at 0,0"
+  expect offer(edit square, turnable(3, 3)) == "bin 0 at 6,0"
 }
 
 expect "{Reason.too_large}" == "it's too large for an empty bin"

@@ -1,0 +1,128 @@
+// Checks the rules in NOTES.md on generated items, from outside the package. The checks look at
+// single cells, and use none of the package's geometry.
+
+import rectpack { Bin, Extent, Options, Packer, Reason, Shape }
+
+type Side = Int where 0 <= it <= 7
+type BinSide = Int where 1 <= it <= 10
+type Few = Int where 0 <= it <= 3
+
+data Sketch { width: Side, height: Side, may_turn: Bool }
+data Item { id: Int, width: Int, height: Int, may_turn: Bool }
+data Setup { width: BinSide, height: BinSide, padding: Few, max_bins: Few? }
+
+fn shape_of(item: Item) -> Shape {
+  Shape { width: item.width, height: item.height, may_turn: item.may_turn }
+}
+
+fn numbered(sketches: [Sketch], first_id: Int) -> List<Item> {
+  List.filled_by(sketches.size, i => {
+    sketch = sketches[i]
+    Item { id: first_id + i, width: sketch.width, height: sketch.height, may_turn: sketch.may_turn }
+  })
+}
+
+fn packer_for(setup: Setup) -> Packer<Item> {
+  options = Options { padding: setup.padding, max_bins: setup.max_bins }
+  Packer<Item>.new(shape_of, Extent { width: setup.width, height: setup.height }, options)
+}
+
+// The cells of a rectangle, and of a border around it.
+fn cells(left: Int, top: Int, width: Int, height: Int, border: Int) -> List<(Int, Int)> {
+  var found = List<(Int, Int)>()
+  for x in left - border..left + width + border {
+    for y in top - border..top + height + border { found.push((x, y)) }
+  }
+
+  found
+}
+
+// Checks every item in a bin, and returns the cells that no further item may cover.
+fn check_bin(bin: Bin<Item>, setup: Setup) -> Set<(Int, Int)> {
+  expect not bin.placements.is_empty()
+  expect bin.size == Extent { width: setup.width, height: setup.height }
+  var blocked = Set<(Int, Int)>()
+  for placement in bin.placements {
+    item = placement.item
+    rect = placement.rect
+    (width, height) = (rect.right - rect.left, rect.bottom - rect.top)
+    if placement.is_turned {
+      expect item.may_turn and (height, width) == (item.width, item.height)
+    } else {
+      expect (width, height) == (item.width, item.height)
+    }
+
+    for (x, y) in cells(rect.left, rect.top, width, height, 0) {
+      expect 0 <= x < bin.size.width and 0 <= y < bin.size.height and not blocked.has((x, y))
+    }
+
+    blocked.extend(cells(rect.left, rect.top, width, height, setup.padding))
+  }
+
+  blocked
+}
+
+fn has_gap(blocked: Set<(Int, Int)>, width: Int, height: Int, setup: Setup) -> Bool {
+  for left in 0..=setup.width - width {
+    for top in 0..=setup.height - height {
+      if not cells(left, top, width, height, 0).any(cell => blocked.has(cell)) { return true }
+    }
+  }
+
+  false
+}
+
+fn has_room(blocked: Set<(Int, Int)>, item: Item, setup: Setup) -> Bool {
+  has_gap(blocked, item.width, item.height, setup)
+    or (item.may_turn and has_gap(blocked, item.height, item.width, setup))
+}
+
+type Verdict = in_bin(Int) | refused(Reason)
+
+// Says what should become of an item, by trying every position in every bin.
+fn verdict(bins: [Bin<Item>], item: Item, setup: Setup) -> Verdict {
+  if item.width == 0 or item.height == 0 { return :refused(:no_area) }
+  if not has_room(Set(), item, setup) { return :refused(:too_large) }
+  for index, bin in bins {
+    if has_room(check_bin(bin, setup), item, setup) { return :in_bin(index) }
+  }
+
+  if setup.max_bins == bins.size { :refused(:no_room) } else { :in_bin(bins.size) }
+}
+
+fn ids_in(bins: [Bin<Item>]) -> List<Int> {
+  bins.flat_map(bin => bin.placements.map(placement => placement.item.id))
+}
+
+fn check_change(before: [Bin<Item>], after: [Bin<Item>], setup: Setup) {
+  for bin in after { _ = check_bin(bin, setup) }
+  for index, bin in before { expect after[index].placements.starts_with(bin.placements) }
+}
+
+fn check_add(edit packer: Packer<Item>, item: Item, setup: Setup) {
+  before = copy packer.bins
+  match packer.add(item) {
+    :placed(spot) => {
+      expect verdict(before, item, setup) == :in_bin(spot.bin)
+      expect ids_in(packer.bins).sorted() == (ids_in(before) + [item.id]).sorted()
+      last = packer.bins[spot.bin].placements.last() else panic("the bin is empty")
+      expect last.item == item and last.rect == spot.rect and last.is_turned == spot.is_turned
+    }
+    :unplaced(unplaced) => {
+      expect verdict(before, item, setup) == :refused(unplaced.reason)
+      expect unplaced.item == item
+      expect packer.bins.map(bin => (bin.size, bin.placements))
+        == before.map(bin => (bin.size, bin.placements))
+    }
+  }
+
+  check_change(before, packer.bins, setup)
+}
+
+test "each item goes in the first bin with room, and breaks no rule" (
+  setup: Setup,
+  sketches: List<Sketch>,
+) {
+  var packer = packer_for(setup)
+  for item in numbered(sketches, 0) { check_add(edit packer, item, setup) }
+}
