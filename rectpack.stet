@@ -80,6 +80,24 @@ pub fn Packer.add(edit self, take item: Item) -> Outcome<Item> {
   :placed(spot_at(@bins.size - 1, position))
 }
 
+// Adds a batch, and returns the items that couldn't be placed. It goes from the largest item to the
+// smallest, which usually packs more tightly than adding them as they come.
+pub fn Packer.add_all(edit self, take items: List<Item>) -> List<Unplaced<Item>> {
+  items.sort_by(item => batch_order(@shape_of(item)))
+  var left_over = List<Unplaced<Item>>()
+  for item in take items {
+    if take @add(item) is :unplaced(unplaced) { left_over.push(unplaced) }
+  }
+
+  left_over
+}
+
+// Sorts by the longer side and then the shorter, largest first. `~` reverses the order of Ints as
+// `-` would, but can't overflow.
+fn batch_order(shape: Shape) -> (Int, Int) {
+  (~max(shape.width, shape.height), ~min(shape.width, shape.height))
+}
+
 fn spot_at(bin: Size, position: bins.Position) -> Spot {
   Spot { bin, rect: position.rect, is_turned: position.is_turned() }
 }

@@ -87,4 +87,42 @@ test "an item is turned for a closer fit, but stays upright in a tie" {
   expect offer(edit square, turnable(3, 3)) == "bin 0 at 6,0"
 }
 
+test "a batch is packed largest first, which can fit what single additions don't" {
+  items: List<Shape> = [shape(2, 4), shape(3, 4), shape(7, 4), shape(8, 4)]
+  var singly = sheets(10, 4), together = sheets(10, 4)
+  for item in items { _ = singly.add(item) }
+  expect together.add_all(items).is_empty()
+  expect singly.bins.size == 3 and together.bins.size == 2
+}
+
+test "a batch places what it can, and hands back all the rest" {
+  var packer = sheets(10, 10, Options { max_bins: 1 })
+  lowest = shape(Int.min_value(), Int.min_value())
+  expect packer.add_all([lowest, shape(2, 2), shape(7, 7), shape(12, 1), shape(8, 8)]) == [
+    Unplaced { item: shape(12, 1), reason: :too_large },
+    Unplaced { item: shape(7, 7), reason: :no_room },
+    Unplaced { item: lowest, reason: :no_area },
+  ]
+  expect packer.bins[0].placements.map(placement => placement.item) == [shape(8, 8), shape(2, 2)]
+}
+
+test "items of one size keep their order in a batch" {
+  var packer = Packer<Text>.new(word_shape, extent(10, 10))
+  expect packer.add_all(["b", "c", "long", "a"]).is_empty()
+  expect packer.bins[0].placements.map(placement => placement.item) == ["long", "b", "c", "a"]
+}
+
+fn word_shape(word: Text) -> Shape { shape(word.size, 1) }
+
+unique type Ticket { width: Int }
+
+fn ticket_shape(ticket: Ticket) -> Shape { shape(ticket.width, 1) }
+
+test "items that can't be copied can be packed" {
+  var packer = Packer<Ticket>.new(ticket_shape, extent(10, 10))
+  unplaced = packer.add_all([Ticket { width: 11 }, Ticket { width: 3 }])
+  expect unplaced.map(left => left.item.width) == [11]
+  expect packer.bins[0].placements[0].item.width == 3
+}
+
 expect "{Reason.too_large}" == "it's too large for an empty bin"

@@ -119,10 +119,47 @@ fn check_add(edit packer: Packer<Item>, item: Item, setup: Setup) {
   check_change(before, packer.bins, setup)
 }
 
+fn check_add_all(edit packer: Packer<Item>, items: List<Item>, setup: Setup) {
+  before = copy packer.bins
+  unplaced = packer.add_all(items)
+  accounted_for = ids_in(packer.bins) + unplaced.map(left => left.item.id)
+  expect accounted_for.sorted() == (ids_in(before) + items.map(item => item.id)).sorted()
+  for left in unplaced {
+    expect verdict(packer.bins, left.item, setup) == :refused(left.reason)
+  }
+
+  check_change(before, packer.bins, setup)
+}
+
+type Step = add(Sketch) | add_all(List<Sketch>)
+
+test "batches and single additions can be mixed" (setup: Setup, steps: List<Step>) {
+  var packer = packer_for(setup), next_id = 0
+  for step in steps {
+    match step {
+      :add(sketch) => {
+        check_add(edit packer, numbered([sketch], next_id)[0], setup)
+        next_id += 1
+      }
+      :add_all(sketches) => {
+        check_add_all(edit packer, numbered(sketches, next_id), setup)
+        next_id += sketches.size
+      }
+    }
+  }
+}
+
 test "each item goes in the first bin with room, and breaks no rule" (
   setup: Setup,
   sketches: List<Sketch>,
 ) {
   var packer = packer_for(setup)
   for item in numbered(sketches, 0) { check_add(edit packer, item, setup) }
+}
+
+test "refused items leave no trace on where the others go" (setup: Setup, sketches: List<Sketch>) {
+  var first = packer_for(setup), second = packer_for(setup)
+  for item in numbered(sketches, 0) {
+    if first.add(item) is :placed(spot) { expect second.add(item) == :placed(spot) }
+  }
 }
