@@ -4,16 +4,32 @@ pub module
 
 import ./src/bin as bins
 import ./src/geometry
+import ./src/sizing as sizes
 
 pub type Length = geometry.Length
 pub type Distance = geometry.Distance
 pub type Extent = geometry.Extent
 pub type Rect = geometry.Rect
+pub type Growth = sizes.Growth
+pub type Sizing = sizes.Sizing
 pub type Bin<Item: Owned> = bins.Bin<Item>
 pub type Placement<Item: Owned> = bins.Placement<Item>
 
 // What the packer needs to know about an item.
 pub data Shape { width: Int, height: Int, may_turn: Bool = false }
+
+// Bins that keep one size.
+pub fn fixed(width: Length, height: Length) -> Sizing {
+  size = Extent { width, height }
+  Sizing { start: size, limit: size }
+}
+
+// Bins that start small, and grow rightward and downward as their items need.
+pub fn growing(start: Extent, limit: Extent, growth: Growth = :doubling) -> Sizing {
+  require start.fits_in(limit)
+
+  Sizing { start, limit, growth }
+}
 
 pub data Options {
   padding: Distance = 0,   // The least gap between two items. An item may touch its bin's edge.
@@ -30,7 +46,7 @@ Reason is Shown {
   fn text(self) -> Text {
     match self {
       :no_area => "its width or height is less than 1"
-      :too_large => "it's too large for an empty bin"
+      :too_large => "it's larger than a bin can be"
       :no_room => "no bin has room for it, and no more bins are allowed"
     }
   }
@@ -42,21 +58,21 @@ pub type Outcome<Item: Owned> = placed(Spot) | unplaced(Unplaced<Item>)
 
 pub type Packer<Item: Owned> {
   pub readonly bins: List<Bin<Item>>,  // In the order that they were opened. None is empty.
-  pub readonly bin_size: Extent,
+  pub readonly sizing: Sizing,
   pub readonly options: Options,
   shape_of: fn(Item) -> Shape,
 }
 
 pub fn Packer.new(
   take shape_of: fn(Item) -> Shape,
-  bin_size: Extent,
+  sizing: Sizing,
   options: Options = Options {},
 ) -> Packer<Item> {
-  Packer { bins: [], bin_size, options, shape_of }
+  Packer { bins: [], sizing, options, shape_of }
 }
 
-// Puts an item in the first bin that has room, or else in a new one. If it can't, it hands the item
-// back and changes nothing.
+// Puts an item in the first bin that has room or can grow to make some, or else in a new one. If it
+// can't, it hands the item back and changes nothing.
 pub fn Packer.add(edit self, take item: Item) -> Outcome<Item> {
   shape = @shape_of(item)
   if shape.width < 1 or shape.height < 1 { return :unplaced(Unplaced { item, reason: :no_area }) }
@@ -67,7 +83,7 @@ pub fn Packer.add(edit self, take item: Item) -> Outcome<Item> {
     return :placed(spot_at(index, position))
   }
 
-  var bin = bins.empty<Item>(@bin_size, @options.padding)
+  var bin = bins.empty<Item>(@sizing, @options.padding)
   position = bins.find_room(bin, extent, shape.may_turn)
     else return :unplaced(Unplaced { item, reason: :too_large })
 

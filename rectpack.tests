@@ -6,7 +6,7 @@ fn turnable(width: Int, height: Int) -> Shape { Shape { width, height, may_turn:
 fn own_shape(item: Shape) -> Shape { item }
 
 fn sheets(width: Length, height: Length, options: Options = Options {}) -> Packer<Shape> {
-  Packer<Shape>.new(own_shape, extent(width, height), options)
+  Packer<Shape>.new(own_shape, fixed(width, height), options)
 }
 
 // Adds an item, and says what became of it.
@@ -107,7 +107,7 @@ test "a batch places what it can, and hands back all the rest" {
 }
 
 test "items of one size keep their order in a batch" {
-  var packer = Packer<Text>.new(word_shape, extent(10, 10))
+  var packer = Packer<Text>.new(word_shape, fixed(10, 10))
   expect packer.add_all(["b", "c", "long", "a"]).is_empty()
   expect packer.bins[0].placements.map(placement => placement.item) == ["long", "b", "c", "a"]
 }
@@ -119,10 +119,44 @@ unique type Ticket { width: Int }
 fn ticket_shape(ticket: Ticket) -> Shape { shape(ticket.width, 1) }
 
 test "items that can't be copied can be packed" {
-  var packer = Packer<Ticket>.new(ticket_shape, extent(10, 10))
+  var packer = Packer<Ticket>.new(ticket_shape, fixed(10, 10))
   unplaced = packer.add_all([Ticket { width: 11 }, Ticket { width: 3 }])
   expect unplaced.map(left => left.item.width) == [11]
   expect packer.bins[0].placements[0].item.width == 3
 }
 
-expect "{Reason.too_large}" == "it's too large for an empty bin"
+test "a doubling bin fills up before it grows, and stays nearly square" {
+  var packer = Packer<Shape>.new(own_shape, growing(extent(4, 4), extent(16, 16)))
+  sizes_seen = List.filled_by(16, _ => {
+    _ = packer.add(shape(4, 4))
+    packer.bins[0].size
+  })
+
+  expect sizes_seen
+    == [extent(4, 4), extent(8, 4)]
+      + [extent(8, 8)].repeat(2)
+      + [extent(16, 8)].repeat(4)
+      + [extent(16, 16)].repeat(8)
+  expect offer(edit packer, shape(4, 4)) == "bin 1 at 0,0"
+  expect packer.bins[1].size == extent(4, 4)
+}
+
+test "an endless roll grows by just what's needed" {
+  roll = growing(extent(10, 1), extent(10, Int.max_value()), :exact)
+  var packer = Packer<Shape>.new(own_shape, roll, Options { padding: 1 })
+  expect offer(edit packer, shape(6, 3)) == "bin 0 at 0,0"
+  expect offer(edit packer, shape(3, 2)) == "bin 0 at 7,0"
+  expect offer(edit packer, turnable(2, 9)) == "bin 0 at 0,4, turned"
+  expect packer.bins[0].size == extent(10, 6)
+}
+
+test "a bin doesn't grow for an item that's refused" {
+  sizing = growing(extent(2, 2), extent(8, 8))
+  var packer = Packer<Shape>.new(own_shape, sizing, Options { max_bins: 1 })
+  expect offer(edit packer, shape(3, 3)) == "bin 0 at 0,0"
+  before = copy packer.bins
+  expect offer(edit packer, shape(6, 6)) == "no_room"
+  expect packer.bins == before and before[0].size == extent(4, 4)
+}
+
+expect "{Reason.too_large}" == "it's larger than a bin can be"

@@ -2,6 +2,7 @@
 
 import ./free_space
 import ./geometry { Distance, Extent, Rect }
+import ./sizing { Sizing }
 
 // If the item took a quarter turn, the rectangle's width is the item's height.
 pub data Placement<Item: Owned> { item: Item, rect: Rect, is_turned: Bool }
@@ -10,15 +11,26 @@ pub type Bin<Item: Owned> {
   pub readonly size: Extent,
   pub readonly placements: List<Placement<Item>>,  // In the order that they were placed.
   padding: Distance,
+  sizing: Sizing,
+  // This reaches to the bin's limit from the start, so growing only has to change `size`.
   free: List<Rect>,
 }
 
-pub fn empty<Item: Owned>(size: Extent, padding: Distance) -> Bin<Item> {
-  Bin { size, placements: [], padding, free: [Rect.at(0, 0, size)] }
+pub fn empty<Item: Owned>(sizing: Sizing, padding: Distance) -> Bin<Item> {
+  Bin { size: sizing.start, placements: [], padding, sizing, free: [Rect.at(0, 0, sizing.limit)] }
 }
 
-// How good a position is. The fields are compared in order, and lower is better.
-type Score { least_spare: Int, most_spare: Int, is_turned: Bool, top: Int, left: Int }
+// How good a position is. The fields are compared in order, and lower is better. So a bin grows
+// only when it must, and then stays as near to a small square as it can.
+type Score {
+  longer_bin_side: Int,
+  shorter_bin_side: Int,
+  least_spare: Int,
+  most_spare: Int,
+  is_turned: Bool,
+  top: Int,
+  left: Int,
+}
 
 Score is Ordered
 
@@ -27,12 +39,20 @@ pub type Position { pub readonly rect: Rect, score: Score }
 pub fn Position.is_turned(self) -> Bool { @score.is_turned }
 
 // Tries an item in the top left corner of a free space, and scores it by "best short side fit".
-fn position_in(space: Rect, extent: Extent, is_turned: Bool) -> Position? {
+fn position_in<Item: Owned>(
+  bin: Bin<Item>,
+  space: Rect,
+  extent: Extent,
+  is_turned: Bool,
+) -> Position? {
   if not extent.fits_in(space.extent()) { return none }
   rect = Rect.at(space.left, space.top, extent)
-  across = space.right - rect.right
-  down = space.bottom - rect.bottom
+  size = bin.sizing.grown(bin.size, rect)
+  across = min(space.right, size.width) - rect.right
+  down = min(space.bottom, size.height) - rect.bottom
   score = Score {
+    longer_bin_side: max(size.width, size.height),
+    shorter_bin_side: min(size.width, size.height),
     least_spare: min(across, down),
     most_spare: max(across, down),
     is_turned,
@@ -49,21 +69,22 @@ fn keep_better(edit best: Position?, candidate: Position?) {
   best = position
 }
 
-// Returns the best position for an item, or none if there's no room for it.
+// Returns the best position for an item, or none if there's no room for it even at the limit.
 pub fn find_room<Item: Owned>(bin: Bin<Item>, extent: Extent, may_turn: Bool) -> Position? {
   var best: Position? = none
   for space in bin.free {
-    keep_better(edit best, position_in(space, extent, false))
+    keep_better(edit best, position_in(bin, space, extent, false))
     if may_turn {
-      keep_better(edit best, position_in(space, extent.turned(), true))
+      keep_better(edit best, position_in(bin, space, extent.turned(), true))
     }
   }
 
   best
 }
 
-// Puts an item in a position that `find_room` has just returned.
+// Puts an item in a position that `find_room` has just returned, and grows the bin to hold it.
 pub fn place<Item: Owned>(edit bin: Bin<Item>, take item: Item, position: Position) {
+  bin.size = bin.sizing.grown(bin.size, position.rect)
   free_space.carve(edit bin.free, position.rect, bin.padding)
   bin.placements.push(Placement { item, rect: position.rect, is_turned: position.is_turned() })
 }

@@ -1,7 +1,7 @@
 // Checks the rules in NOTES.md on generated items, from outside the package. The checks look at
 // single cells, and use none of the package's geometry.
 
-import rectpack { Bin, Extent, Options, Packer, Reason, Shape }
+import rectpack { Bin, Extent, Growth, Options, Packer, Reason, Shape }
 
 type Side = Int where 0 <= it <= 7
 type BinSide = Int where 1 <= it <= 10
@@ -9,7 +9,22 @@ type Few = Int where 0 <= it <= 3
 
 data Sketch { width: Side, height: Side, may_turn: Bool }
 data Item { id: Int, width: Int, height: Int, may_turn: Bool }
-data Setup { width: BinSide, height: BinSide, padding: Few, max_bins: Few? }
+
+// A bin starts at its limit, less the headroom or as much of that as it can spare.
+data Setup {
+  width: BinSide,
+  height: BinSide,
+  headroom: (Side, Side),
+  growth: Growth,
+  padding: Few,
+  max_bins: Few?,
+}
+
+fn Setup.limit(self) -> Extent { Extent { width: @width, height: @height } }
+
+fn Setup.start(self) -> Extent {
+  Extent { width: max(@width - @headroom.0, 1), height: max(@height - @headroom.1, 1) }
+}
 
 fn shape_of(item: Item) -> Shape {
   Shape { width: item.width, height: item.height, may_turn: item.may_turn }
@@ -24,7 +39,7 @@ fn numbered(sketches: [Sketch], first_id: Int) -> List<Item> {
 
 fn packer_for(setup: Setup) -> Packer<Item> {
   options = Options { padding: setup.padding, max_bins: setup.max_bins }
-  Packer<Item>.new(shape_of, Extent { width: setup.width, height: setup.height }, options)
+  Packer<Item>.new(shape_of, rectpack.growing(setup.start(), setup.limit(), setup.growth), options)
 }
 
 // The cells of a rectangle, and of a border around it.
@@ -37,10 +52,24 @@ fn cells(left: Int, top: Int, width: Int, height: Int, border: Int) -> List<(Int
   found
 }
 
+// The shortest side that the growth policy offers for items that reach so far.
+fn side_for(reach: Int, start: Int, limit: Int, growth: Growth) -> Int {
+  var side = start
+  while side < reach {
+    side = if growth is :doubling { side * 2 } else { side + 1 }
+  }
+
+  min(side, limit)
+}
+
 // Checks every item in a bin, and returns the cells that no further item may cover.
 fn check_bin(bin: Bin<Item>, setup: Setup) -> Set<(Int, Int)> {
-  expect not bin.placements.is_empty()
-  expect bin.size == Extent { width: setup.width, height: setup.height }
+  right = bin.placements.map(placement => placement.rect.right).max() else panic("the bin is empty")
+  bottom =
+    bin.placements.map(placement => placement.rect.bottom).max() else panic("the bin is empty")
+  expect bin.size.width == side_for(right, setup.start().width, setup.width, setup.growth)
+  expect bin.size.height == side_for(bottom, setup.start().height, setup.height, setup.growth)
+
   var blocked = Set<(Int, Int)>()
   for placement in bin.placements {
     item = placement.item
@@ -62,9 +91,9 @@ fn check_bin(bin: Bin<Item>, setup: Setup) -> Set<(Int, Int)> {
   blocked
 }
 
-fn has_gap(blocked: Set<(Int, Int)>, width: Int, height: Int, setup: Setup) -> Bool {
-  for left in 0..=setup.width - width {
-    for top in 0..=setup.height - height {
+fn has_gap(blocked: Set<(Int, Int)>, width: Int, height: Int, size: Extent) -> Bool {
+  for left in 0..=size.width - width {
+    for top in 0..=size.height - height {
       if not cells(left, top, width, height, 0).any(cell => blocked.has(cell)) { return true }
     }
   }
@@ -72,9 +101,9 @@ fn has_gap(blocked: Set<(Int, Int)>, width: Int, height: Int, setup: Setup) -> B
   false
 }
 
-fn has_room(blocked: Set<(Int, Int)>, item: Item, setup: Setup) -> Bool {
-  has_gap(blocked, item.width, item.height, setup)
-    or (item.may_turn and has_gap(blocked, item.height, item.width, setup))
+fn has_room(blocked: Set<(Int, Int)>, item: Item, size: Extent) -> Bool {
+  has_gap(blocked, item.width, item.height, size)
+    or (item.may_turn and has_gap(blocked, item.height, item.width, size))
 }
 
 type Verdict = in_bin(Int) | refused(Reason)
@@ -82,9 +111,9 @@ type Verdict = in_bin(Int) | refused(Reason)
 // Says what should become of an item, by trying every position in every bin.
 fn verdict(bins: [Bin<Item>], item: Item, setup: Setup) -> Verdict {
   if item.width == 0 or item.height == 0 { return :refused(:no_area) }
-  if not has_room(Set(), item, setup) { return :refused(:too_large) }
+  if not has_room(Set(), item, setup.limit()) { return :refused(:too_large) }
   for index, bin in bins {
-    if has_room(check_bin(bin, setup), item, setup) { return :in_bin(index) }
+    if has_room(check_bin(bin, setup), item, setup.limit()) { return :in_bin(index) }
   }
 
   if setup.max_bins == bins.size { :refused(:no_room) } else { :in_bin(bins.size) }
@@ -107,6 +136,9 @@ fn check_add(edit packer: Packer<Item>, item: Item, setup: Setup) {
       expect ids_in(packer.bins).sorted() == (ids_in(before) + [item.id]).sorted()
       last = packer.bins[spot.bin].placements.last() else panic("the bin is empty")
       expect last.item == item and last.rect == spot.rect and last.is_turned == spot.is_turned
+      if before.get(spot.bin) is some(bin) and has_room(check_bin(bin, setup), item, bin.size) {
+        expect packer.bins[spot.bin].size == bin.size
+      }
     }
     :unplaced(unplaced) => {
       expect verdict(before, item, setup) == :refused(unplaced.reason)
