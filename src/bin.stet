@@ -14,10 +14,18 @@ pub type Bin<Item: Owned> {
   sizing: Sizing,
   // This reaches to the bin's limit from the start, so growing only has to change `size`.
   free: List<Rect>,
+  largest_square: Distance,  // Lets a search pass over a full bin without reading its slivers.
 }
 
 pub fn empty<Item: Owned>(sizing: Sizing, padding: Distance) -> Bin<Item> {
-  Bin { size: sizing.start, placements: [], padding, sizing, free: [Rect.at(0, 0, sizing.limit)] }
+  Bin {
+    size: sizing.start,
+    placements: [],
+    padding,
+    sizing,
+    free: [Rect.at(0, 0, sizing.limit)],
+    largest_square: sizing.limit.shorter_side(),
+  }
 }
 
 // How good a position is. The fields are compared in order, and lower is better. So a bin grows
@@ -51,8 +59,8 @@ fn position_in<Item: Owned>(
   across = min(space.right, size.width) - rect.right
   down = min(space.bottom, size.height) - rect.bottom
   score = Score {
-    longer_bin_side: max(size.width, size.height),
-    shorter_bin_side: min(size.width, size.height),
+    longer_bin_side: size.longer_side(),
+    shorter_bin_side: size.shorter_side(),
     least_spare: min(across, down),
     most_spare: max(across, down),
     is_turned,
@@ -71,6 +79,7 @@ fn keep_better(edit best: Position?, candidate: Position?) {
 
 // Returns the best position for an item, or none if there's no room for it even at the limit.
 pub fn find_room<Item: Owned>(bin: Bin<Item>, extent: Extent, may_turn: Bool) -> Position? {
+  if extent.shorter_side() > bin.largest_square { return none }
   var best: Position? = none
   for space in bin.free {
     keep_better(edit best, position_in(bin, space, extent, false))
@@ -86,5 +95,6 @@ pub fn find_room<Item: Owned>(bin: Bin<Item>, extent: Extent, may_turn: Bool) ->
 pub fn place<Item: Owned>(edit bin: Bin<Item>, take item: Item, position: Position) {
   bin.size = bin.sizing.grown(bin.size, position.rect)
   free_space.carve(edit bin.free, position.rect, bin.padding)
+  bin.largest_square = free_space.largest_square(bin.free)
   bin.placements.push(Placement { item, rect: position.rect, is_turned: position.is_turned() })
 }

@@ -44,3 +44,10 @@ fn add_maximal(edit pieces: List<Rect>, piece: Rect) {
   pieces.retain(other => not piece.contains(other))
   pieces.push(piece)
 }
+
+// Returns the side of the largest square that's free. No item with a longer short side can fit.
+pub fn largest_square(free: [Rect]) -> Distance {
+  var side: Distance = 0
+  for space in free { side = max(side, space.extent().shorter_side()) }
+  side
+}

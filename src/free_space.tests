@@ -64,3 +64,6 @@ test "the list is exactly the maximal free rectangles" (
     expect free.sorted_by(r => (r.left, r.top, r.right, r.bottom)) == maximal_rects(blocked)
   }
 }
+
+expect largest_square([]) == 0
+expect largest_square([rect(0, 0, 9, 2), rect(0, 0, 3, 4), rect(0, 0, 1, 9)]) == 3

@@ -9,6 +9,8 @@ pub fn Extent.fits_in(self, other: Extent) -> Bool {
   @width <= other.width and @height <= other.height
 }
 
+pub fn Extent.shorter_side(self) -> Length { min(@width, @height) }
+pub fn Extent.longer_side(self) -> Length { max(@width, @height) }
 pub fn Extent.turned(self) -> Extent { Extent { width: @height, height: @width } }
 
 // Covers left..right and top..bottom, measured from the top left corner of a bin. The right and
