@@ -43,7 +43,7 @@ pub data Spot { bin: Size, rect: Rect, is_turned: Bool }
 pub type Reason = no_area | too_large | no_room
 
 Reason is Shown {
-  fn text(self) -> Text {
+  fn text(self) -> LogLine {
     match self {
       :no_area => "its width or height is less than 1"
       :too_large => "it's larger than a bin can be"
