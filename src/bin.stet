@@ -1,7 +1,7 @@
 // One bin: the items that it holds, and where the next one should go.
 
 import ./free_space
-import ./geometry { Distance, Extent, Rect }
+import ./geometry { Distance, Extent, Rect, are_apart, is_within }
 import ./sizing { Sizing }
 
 // If the item took a quarter turn, the rectangle's width is the item's height.
@@ -15,6 +15,34 @@ pub type Bin<Item: Owned> {
   // This reaches to the bin's limit from the start, so growing only has to change `size`.
   free: List<Rect>,
   largest_square: Distance,  // Lets a search pass over a full bin without reading its slivers.
+}
+  // No two items overlap, or are closer than the padding.
+  claim every i in 0..@placements.size {
+    every j in 0..i {
+      are_apart(@placements[i].rect, @placements[j].rect, @padding)
+    }
+  }
+
+  // No item overhangs the bin, and the bin is within its limit.
+  claim every placement in @placements { is_within(placement.rect, @size) }
+  claim @size.width <= @sizing.limit.width and @size.height <= @sizing.limit.height
+
+  // What's listed as free really is.
+  claim every space in @free { is_vacant(space, @placements, @sizing.limit, @padding) }
+
+// An item could take this rectangle without breaking a rule, though the bin might have to grow.
+pub spec fn is_vacant<Item: Owned>(
+  rect: Rect,
+  placements: [Placement<Item>],
+  limit: Extent,
+  padding: Int,
+) -> Bool {
+  is_within(rect, limit)
+    and every placement in placements { are_apart(rect, placement.rect, padding) }
+}
+
+pub spec fn can_take<Item: Owned>(bin: Bin<Item>, rect: Rect) -> Bool {
+  is_vacant(rect, bin.placements, bin.sizing.limit, bin.padding)
 }
 
 pub fn empty<Item: Owned>(sizing: Sizing, padding: Distance) -> Bin<Item> {
@@ -79,6 +107,8 @@ fn keep_better(edit best: Position?, candidate: Position?) {
 
 // Returns the best position for an item, or none if there's no room for it even at the limit.
 pub fn find_room<Item: Owned>(bin: Bin<Item>, extent: Extent, may_turn: Bool) -> Position? {
+  claim if result is some(position) { can_take(bin, position.rect) }
+
   if extent.shorter_side() > bin.largest_square { return none }
   var best: Position? = none
   for space in bin.free {
@@ -93,6 +123,8 @@ pub fn find_room<Item: Owned>(bin: Bin<Item>, extent: Extent, may_turn: Bool) ->
 
 // Puts an item in a position that `find_room` has just returned, and grows the bin to hold it.
 pub fn place<Item: Owned>(edit bin: Bin<Item>, take item: Item, position: Position) {
+  proved require can_take(bin, position.rect)
+
   bin.size = bin.sizing.grown(bin.size, position.rect)
   free_space.carve(edit bin.free, position.rect, bin.padding)
   bin.largest_square = free_space.largest_square(bin.free)

@@ -1,10 +1,16 @@
 // A bin's free space, as a list of its maximal free rectangles: those that keep the padding from
 // every item, and can't be stretched in any direction. They may overlap each other.
 
-import ./geometry { Distance, Rect }
+import ./geometry { Distance, Rect, are_apart, is_inside }
+
+pub spec fn covers(free: [Rect], rect: Rect) -> Bool {
+  any space in free { is_inside(rect, space) }
+}
 
 // Takes `used`, and the padding around it, out of the free space.
 pub fn carve(edit free: List<Rect>, used: Rect, padding: Distance) {
+  claim every space in free { are_apart(space, used, padding) and covers(old free, space) }
+
   nearby = free.filter(space => space.gap_to(used) <= padding)
   free.retain(space => space.gap_to(used) >= padding)
 
@@ -13,8 +19,12 @@ pub fn carve(edit free: List<Rect>, used: Rect, padding: Distance) {
   touching = nearby.filter(space => space.gap_to(used) == padding)
   var pieces = List<Rect>()
   for space in nearby {
+    invariant every kept in pieces { are_apart(kept, used, padding) and covers(old free, kept) }
+
     if space.gap_to(used) == padding { continue }
     for piece in pieces_around(space, used, padding) {
+      invariant every kept in pieces { are_apart(kept, used, padding) and covers(old free, kept) }
+
       if not touching.any(other => other.contains(piece)) { add_maximal(edit pieces, piece) }
     }
   }
@@ -24,6 +34,9 @@ pub fn carve(edit free: List<Rect>, used: Rect, padding: Distance) {
 
 // Returns what's left of `space` on each of the four sides of `used`, which it's too close to.
 fn pieces_around(space: Rect, used: Rect, padding: Distance) -> List<Rect> {
+  require space.gap_to(used) < padding
+  claim every piece in result { are_apart(piece, used, padding) and is_inside(piece, space) }
+
   var pieces = List<Rect>()
   if used.left - space.left > padding { pieces.push(Rect { ..space, right: used.left - padding }) }
   if space.right - used.right > padding {
@@ -40,6 +53,8 @@ fn pieces_around(space: Rect, used: Rect, padding: Distance) -> List<Rect> {
 
 // Adds a piece to a list in which no rectangle contains another, and keeps it that way.
 fn add_maximal(edit pieces: List<Rect>, piece: Rect) {
+  claim every kept in pieces { kept == piece or (old pieces).has(kept) }
+
   if pieces.any(other => other.contains(piece)) { return }
   pieces.retain(other => not piece.contains(other))
   pieces.push(piece)

@@ -36,3 +36,24 @@ pub fn Rect.gap_to(self, other: Rect) -> Int {
   down = max(other.top - @bottom, @top - other.bottom)
   max(across, down)
 }
+
+// The claims use these terms, which share no code with the functions above.
+
+// One rectangle ends at least `padding` before the other begins, across or down.
+pub spec fn are_apart(a: Rect, b: Rect, padding: Int) -> Bool {
+  a.right + padding <= b.left
+    or b.right + padding <= a.left
+    or a.bottom + padding <= b.top
+    or b.bottom + padding <= a.top
+}
+
+pub spec fn is_within(rect: Rect, size: Extent) -> Bool {
+  0 <= rect.left and rect.right <= size.width and 0 <= rect.top and rect.bottom <= size.height
+}
+
+pub spec fn is_inside(inner: Rect, outer: Rect) -> Bool {
+  outer.left <= inner.left
+    and inner.right <= outer.right
+    and outer.top <= inner.top
+    and inner.bottom <= outer.bottom
+}

@@ -20,6 +20,7 @@ pub fn Sizing.grown(self, size: Extent, rect: Rect) -> Extent {
 
 fn grown_side(growth: Growth, side: Length, needed: Length, limit: Length) -> Length {
   require needed <= limit
+  claim result >= side and result >= needed and result <= max(side, limit)
 
   match growth {
     :exact => max(side, needed)
