@@ -62,6 +62,18 @@ pub type Packer<Item: Owned> {
   pub readonly options: Options,
   shape_of: fn(Item) -> Shape,
 }
+  // Each bin keeps its own rules (see src/bin.stet), for the limit and padding that were asked for.
+  claim every bin in @bins {
+    bins.has_settings(bin, @sizing, @options.padding) and bin.placements.size > 0
+  }
+  claim if @options.max_bins is some(most) { @bins.size <= most }
+
+  // Each item has exactly its own size, and is turned only if it may be.
+  claim every bin in @bins {
+    every placement in bin.placements {
+      suits(@shape_of(placement.item), placement.rect, placement.is_turned)
+    }
+  }
 
 pub fn Packer.new(
   take shape_of: fn(Item) -> Shape,
@@ -74,6 +86,20 @@ pub fn Packer.new(
 // Puts an item in the first bin that has room or can grow to make some, or else in a new one. If it
 // can't, it hands the item back and changes nothing.
 pub fn Packer.add(edit self, take item: Item) -> Outcome<Item> {
+  claim if result is :unplaced(unplaced) {
+    identical(unplaced.item, old item) and identical(self, old self)
+  }
+
+  claim if result is :placed(spot) { only_gained(old @bins, @bins, old item, spot) }
+  claim nothing_moved(old @bins, @bins)
+  claim every other: Item {
+    times_placed(@bins, other)
+      == times_placed(old @bins, other)
+        + if result is :placed(_) and identical(other, old item) { 1 } else { 0 }
+  }
+
+  claim @sizing == old @sizing and @options == old @options
+
   shape = @shape_of(item)
   if shape.width < 1 or shape.height < 1 { return :unplaced(Unplaced { item, reason: :no_area }) }
   extent = Extent { width: shape.width, height: shape.height }
@@ -99,9 +125,28 @@ pub fn Packer.add(edit self, take item: Item) -> Outcome<Item> {
 // Adds a batch, and returns the items that couldn't be placed. It goes from the largest item to the
 // smallest, which usually packs more tightly than adding them as they come.
 pub fn Packer.add_all(edit self, take items: List<Item>) -> List<Unplaced<Item>> {
+  // Every item is placed or handed back, and none is both or appears twice.
+  claim every item: Item {
+    times_placed(@bins, item) + result.count(left => identical(left.item, item))
+      == times_placed(old @bins, item) + (old items).count_of(item)
+  }
+
+  claim nothing_moved(old @bins, @bins)
+  claim if result.size == (old items).size { identical(@bins, old @bins) }
+  claim @sizing == old @sizing and @options == old @options
+
   items.sort_by(item => batch_order(@shape_of(item)))
   var left_over = List<Unplaced<Item>>()
-  for item in take items {
+  spec batch = items
+  for at, item in take items {
+    invariant every other: Item {
+      times_placed(@bins, other) + left_over.count(left => identical(left.item, other))
+        == times_placed(old @bins, other) + batch[..at].count_of(other)
+    }
+
+    invariant nothing_moved(old @bins, @bins)
+    invariant left_over.size <= at and (left_over.size < at or identical(@bins, old @bins))
+
     if take @add(item) is :unplaced(unplaced) { left_over.push(unplaced) }
   }
 
@@ -116,4 +161,40 @@ fn batch_order(shape: Shape) -> (Int, Int) {
 
 fn spot_at(bin: Size, position: bins.Position) -> Spot {
   Spot { bin, rect: position.rect, is_turned: position.is_turned() }
+}
+
+// The claims above are written in these terms.
+
+pub spec fn suits(shape: Shape, rect: Rect, is_turned: Bool) -> Bool {
+  geometry.has_size(rect, is_turned, shape.width, shape.height)
+    and (shape.may_turn or not is_turned)
+}
+
+pub spec fn times_placed<Item: Owned>(all: [Bin<Item>], item: Item) -> Int {
+  all.sum(bin => bin.placements.count(placement => identical(placement.item, item)))
+}
+
+// Every placement is still where it was, in the same bin, and no bin has shrunk.
+pub spec fn nothing_moved<Item: Owned>(before: [Bin<Item>], after: [Bin<Item>]) -> Bool {
+  before.size <= after.size and every index, bin in before {
+    bin.placements.is_prefix_of(after[index].placements)
+      and bin.size.width <= after[index].size.width
+      and bin.size.height <= after[index].size.height
+  }
+}
+
+// The item has been added at the spot, in an old bin or one new one, and the other bins are as they
+// were.
+pub spec fn only_gained<Item: Owned>(
+  before: [Bin<Item>],
+  after: [Bin<Item>],
+  item: Item,
+  spot: Spot,
+) -> Bool {
+  earlier = if spot.bin < before.size { before[spot.bin].placements[..] } else { [] }
+  placement = Placement { item, rect: spot.rect, is_turned: spot.is_turned }
+  spot.bin <= before.size
+    and after.size == max(before.size, spot.bin + 1)
+    and identical(after[spot.bin].placements, earlier + [placement])
+    and every index, bin in before { index == spot.bin or identical(after[index], bin) }
 }

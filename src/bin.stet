@@ -1,7 +1,7 @@
 // One bin: the items that it holds, and where the next one should go.
 
 import ./free_space
-import ./geometry { Distance, Extent, Rect, are_apart, is_within }
+import ./geometry { Distance, Extent, Rect, are_apart, has_size, is_within }
 import ./sizing { Sizing }
 
 // If the item took a quarter turn, the rectangle's width is the item's height.
@@ -43,6 +43,10 @@ pub spec fn is_vacant<Item: Owned>(
 
 pub spec fn can_take<Item: Owned>(bin: Bin<Item>, rect: Rect) -> Bool {
   is_vacant(rect, bin.placements, bin.sizing.limit, bin.padding)
+}
+
+pub spec fn has_settings<Item: Owned>(bin: Bin<Item>, sizing: Sizing, padding: Int) -> Bool {
+  bin.sizing == sizing and bin.padding == padding
 }
 
 pub fn empty<Item: Owned>(sizing: Sizing, padding: Distance) -> Bin<Item> {
@@ -108,6 +112,10 @@ fn keep_better(edit best: Position?, candidate: Position?) {
 // Returns the best position for an item, or none if there's no room for it even at the limit.
 pub fn find_room<Item: Owned>(bin: Bin<Item>, extent: Extent, may_turn: Bool) -> Position? {
   claim if result is some(position) { can_take(bin, position.rect) }
+  claim if result is some(position) {
+    has_size(position.rect, position.is_turned(), extent.width, extent.height)
+      and (may_turn or not position.is_turned())
+  }
 
   if extent.shorter_side() > bin.largest_square { return none }
   var best: Position? = none

@@ -57,3 +57,11 @@ pub spec fn is_inside(inner: Rect, outer: Rect) -> Bool {
     and outer.top <= inner.top
     and inner.bottom <= outer.bottom
 }
+
+pub spec fn has_size(rect: Rect, is_turned: Bool, width: Int, height: Int) -> Bool {
+  if is_turned {
+    rect.right == rect.left + height and rect.bottom == rect.top + width
+  } else {
+    rect.right == rect.left + width and rect.bottom == rect.top + height
+  }
+}
