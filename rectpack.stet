@@ -100,6 +100,10 @@ pub fn Packer.add(edit self, take item: Item) -> Outcome<Item> {
 
   claim @sizing == old @sizing and @options == old @options
 
+  claim if result is :unplaced(unplaced) {
+    is_justified(unplaced.reason, @shape_of(unplaced.item), @bins, @sizing.limit, @options)
+  }
+
   shape = @shape_of(item)
   if shape.width < 1 or shape.height < 1 { return :unplaced(Unplaced { item, reason: :no_area }) }
   extent = Extent { width: shape.width, height: shape.height }
@@ -110,8 +114,12 @@ pub fn Packer.add(edit self, take item: Item) -> Outcome<Item> {
   }
 
   var bin = bins.empty<Item>(@sizing, @options.padding)
-  position = bins.find_room(bin, extent, shape.may_turn)
-    else return :unplaced(Unplaced { item, reason: :too_large })
+  position = bins.find_room(bin, extent, shape.may_turn) else {
+    // If the item were small enough, the empty bin's corner would have taken it.
+    prove not bins.can_take(bin, Rect.at(0, 0, extent))
+    prove not (shape.may_turn and bins.can_take(bin, Rect.at(0, 0, extent.turned())))
+    return :unplaced(Unplaced { item, reason: :too_large })
+  }
 
   if @options.max_bins is some(most) and @bins.size >= most {
     return :unplaced(Unplaced { item, reason: :no_room })
@@ -132,6 +140,10 @@ pub fn Packer.add_all(edit self, take items: List<Item>) -> List<Unplaced<Item>>
   }
 
   claim nothing_moved(old @bins, @bins)
+  claim every unplaced in result {
+    is_justified(unplaced.reason, @shape_of(unplaced.item), @bins, @sizing.limit, @options)
+  }
+
   claim if result.size == (old items).size { identical(@bins, old @bins) }
   claim @sizing == old @sizing and @options == old @options
 
@@ -142,6 +154,10 @@ pub fn Packer.add_all(edit self, take items: List<Item>) -> List<Unplaced<Item>>
     invariant every other: Item {
       times_placed(@bins, other) + left_over.count(left => identical(left.item, other))
         == times_placed(old @bins, other) + batch[..at].count_of(other)
+    }
+
+    invariant every unplaced in left_over {
+      is_justified(unplaced.reason, @shape_of(unplaced.item), @bins, @sizing.limit, @options)
     }
 
     invariant nothing_moved(old @bins, @bins)
@@ -168,6 +184,26 @@ fn spot_at(bin: Size, position: bins.Position) -> Spot {
 pub spec fn suits(shape: Shape, rect: Rect, is_turned: Bool) -> Bool {
   geometry.has_size(rect, is_turned, shape.width, shape.height)
     and (shape.may_turn or not is_turned)
+}
+
+// The reason that's given for an unplaced item is true.
+pub spec fn is_justified<Item: Owned>(
+  reason: Reason,
+  shape: Shape,
+  all: [Bin<Item>],
+  limit: Extent,
+  options: Options,
+) -> Bool {
+  has_area = shape.width > 0 and shape.height > 0
+  fits_alone = (shape.width <= limit.width and shape.height <= limit.height)
+    or (shape.may_turn and shape.height <= limit.width and shape.width <= limit.height)
+  match reason {
+    :no_area => not has_area
+    :too_large => has_area and not fits_alone
+    :no_room => has_area and fits_alone and options.max_bins == all.size and every bin in all {
+      bins.is_too_full(bin, shape.width, shape.height, shape.may_turn)
+    }
+  }
 }
 
 pub spec fn times_placed<Item: Owned>(all: [Bin<Item>], item: Item) -> Int {

@@ -27,8 +27,15 @@ pub type Bin<Item: Owned> {
   claim every placement in @placements { is_within(placement.rect, @size) }
   claim @size.width <= @sizing.limit.width and @size.height <= @sizing.limit.height
 
-  // What's listed as free really is.
+  // What's listed as free really is, and all that's free is listed.
   claim every space in @free { is_vacant(space, @placements, @sizing.limit, @padding) }
+  claim every rect: Rect {
+    if is_vacant(rect, @placements, @sizing.limit, @padding) { free_space.covers(@free, rect) }
+  }
+
+  claim every space in @free {
+    min(space.right - space.left, space.bottom - space.top) <= @largest_square
+  }
 
 // An item could take this rectangle without breaking a rule, though the bin might have to grow.
 pub spec fn is_vacant<Item: Owned>(
@@ -43,6 +50,20 @@ pub spec fn is_vacant<Item: Owned>(
 
 pub spec fn can_take<Item: Owned>(bin: Bin<Item>, rect: Rect) -> Bool {
   is_vacant(rect, bin.placements, bin.sizing.limit, bin.padding)
+}
+
+// No position in the bin would do for an item, either way up that's allowed.
+pub spec fn is_too_full<Item: Owned>(
+  bin: Bin<Item>,
+  width: Int,
+  height: Int,
+  may_turn: Bool,
+) -> Bool {
+  every rect: Rect {
+    if has_size(rect, false, width, height) or (may_turn and has_size(rect, true, width, height)) {
+      not can_take(bin, rect)
+    }
+  }
 }
 
 pub spec fn has_settings<Item: Owned>(bin: Bin<Item>, sizing: Sizing, padding: Int) -> Bool {
@@ -117,9 +138,16 @@ pub fn find_room<Item: Owned>(bin: Bin<Item>, extent: Extent, may_turn: Bool) ->
       and (may_turn or not position.is_turned())
   }
 
+  claim if result is none { is_too_full(bin, extent.width, extent.height, may_turn) }
+
   if extent.shorter_side() > bin.largest_square { return none }
   var best: Position? = none
-  for space in bin.free {
+  for at, space in bin.free {
+    invariant best is not none or every passed in bin.free[..at] {
+      not extent.fits_in(passed.extent())
+        and not (may_turn and extent.turned().fits_in(passed.extent()))
+    }
+
     keep_better(edit best, position_in(bin, space, extent, false))
     if may_turn {
       keep_better(edit best, position_in(bin, space, extent.turned(), true))

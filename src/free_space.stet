@@ -11,6 +11,11 @@ pub spec fn covers(free: [Rect], rect: Rect) -> Bool {
 pub fn carve(edit free: List<Rect>, used: Rect, padding: Distance) {
   claim every space in free { are_apart(space, used, padding) and covers(old free, space) }
 
+  // No other free space is lost.
+  claim every rect: Rect {
+    if covers(old free, rect) and are_apart(rect, used, padding) { covers(free, rect) }
+  }
+
   nearby = free.filter(space => space.gap_to(used) <= padding)
   free.retain(space => space.gap_to(used) >= padding)
 
@@ -18,11 +23,25 @@ pub fn carve(edit free: List<Rect>, used: Rect, padding: Distance) {
   // compared with the pieces.
   touching = nearby.filter(space => space.gap_to(used) == padding)
   var pieces = List<Rect>()
-  for space in nearby {
+  for at, space in nearby {
+    invariant every rect: Rect {
+      if covers(nearby[..at], rect) and are_apart(rect, used, padding) {
+        covers(touching, rect) or covers(pieces, rect)
+      }
+    }
+
     invariant every kept in pieces { are_apart(kept, used, padding) and covers(old free, kept) }
 
     if space.gap_to(used) == padding { continue }
-    for piece in pieces_around(space, used, padding) {
+    spec earlier = pieces
+    around = pieces_around(space, used, padding)
+    for done, piece in around {
+      invariant every rect: Rect {
+        if covers(earlier, rect) or covers(around[..done], rect) {
+          covers(touching, rect) or covers(pieces, rect)
+        }
+      }
+
       invariant every kept in pieces { are_apart(kept, used, padding) and covers(old free, kept) }
 
       if not touching.any(other => other.contains(piece)) { add_maximal(edit pieces, piece) }
@@ -36,6 +55,9 @@ pub fn carve(edit free: List<Rect>, used: Rect, padding: Distance) {
 fn pieces_around(space: Rect, used: Rect, padding: Distance) -> List<Rect> {
   require space.gap_to(used) < padding
   claim every piece in result { are_apart(piece, used, padding) and is_inside(piece, space) }
+  claim every rect: Rect {
+    if is_inside(rect, space) and are_apart(rect, used, padding) { covers(result, rect) }
+  }
 
   var pieces = List<Rect>()
   if used.left - space.left > padding { pieces.push(Rect { ..space, right: used.left - padding }) }
@@ -54,6 +76,9 @@ fn pieces_around(space: Rect, used: Rect, padding: Distance) -> List<Rect> {
 // Adds a piece to a list in which no rectangle contains another, and keeps it that way.
 fn add_maximal(edit pieces: List<Rect>, piece: Rect) {
   claim every kept in pieces { kept == piece or (old pieces).has(kept) }
+  claim every rect: Rect {
+    if covers(old pieces, rect) or is_inside(rect, piece) { covers(pieces, rect) }
+  }
 
   if pieces.any(other => other.contains(piece)) { return }
   pieces.retain(other => not piece.contains(other))
@@ -62,6 +87,10 @@ fn add_maximal(edit pieces: List<Rect>, piece: Rect) {
 
 // Returns the side of the largest square that's free. No item with a longer short side can fit.
 pub fn largest_square(free: [Rect]) -> Distance {
+  claim every space in free {
+    min(space.right - space.left, space.bottom - space.top) <= result
+  }
+
   var side: Distance = 0
   for space in free { side = max(side, space.extent().shorter_side()) }
   side
