@@ -2,6 +2,8 @@
 
 pub module
 
+must not panic
+
 import ./src/bin as bins
 import ./src/geometry
 import ./src/sizing as sizes
@@ -104,6 +106,8 @@ pub fn Packer.add(edit self, take item: Item) -> Outcome<Item> {
     is_justified(unplaced.reason, @shape_of(unplaced.item), @bins, @sizing.limit, @options)
   }
 
+  claim terminates
+
   shape = @shape_of(item)
   if shape.width < 1 or shape.height < 1 { return :unplaced(Unplaced { item, reason: :no_area }) }
   extent = Extent { width: shape.width, height: shape.height }
@@ -146,6 +150,8 @@ pub fn Packer.add_all(edit self, take items: List<Item>) -> List<Unplaced<Item>>
 
   claim if result.size == (old items).size { identical(@bins, old @bins) }
   claim @sizing == old @sizing and @options == old @options
+
+  claim terminates
 
   items.sort_by(item => batch_order(@shape_of(item)))
   var left_over = List<Unplaced<Item>>()

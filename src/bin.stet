@@ -106,6 +106,8 @@ fn position_in<Item: Owned>(
   extent: Extent,
   is_turned: Bool,
 ) -> Position? {
+  proved require is_within(space, bin.sizing.limit)
+
   if not extent.fits_in(space.extent()) { return none }
   rect = Rect.at(space.left, space.top, extent)
   size = bin.sizing.grown(bin.size, rect)

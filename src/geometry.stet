@@ -1,4 +1,4 @@
-// Sizes and rectangles. Nothing here overflows, even at the largest Int.
+// Sizes and rectangles.
 
 pub type Length = Int where it >= 1
 pub type Distance = Int where it >= 0
@@ -19,6 +19,8 @@ pub data Rect { left: Distance, top: Distance, right: Length, bottom: Length }
   where left < right and top < bottom
 
 pub fn Rect.at(left: Distance, top: Distance, size: Extent) -> Rect {
+  require left <= Int.max_value() - size.width, top <= Int.max_value() - size.height
+
   Rect { left, top, right: left + size.width, bottom: top + size.height }
 }
 

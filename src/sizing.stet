@@ -11,7 +11,9 @@ pub data Sizing { start: Extent, limit: Extent, growth: Growth = :doubling }
   where start.fits_in(limit)
 
 // Returns the size that a bin has to grow to, if any, to hold a rectangle within its limit.
-pub fn Sizing.grown(self, size: Extent, rect: Rect) -> Extent {
+internal fn Sizing.grown(self, size: Extent, rect: Rect) -> Extent {
+  require rect.right <= @limit.width, rect.bottom <= @limit.height
+
   Extent {
     width: grown_side(@growth, size.width, rect.right, @limit.width),
     height: grown_side(@growth, size.height, rect.bottom, @limit.height),
