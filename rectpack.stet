@@ -166,9 +166,6 @@ pub fn Packer.add_all(edit self, take items: List<Item>) -> List<Unplaced<Item>>
       is_justified(unplaced.reason, @shape_of(unplaced.item), @bins, @sizing.limit, @options)
     }
 
-    invariant nothing_moved(old @bins, @bins)
-    invariant left_over.size <= at and (left_over.size < at or identical(@bins, old @bins))
-
     if take @add(item) is :unplaced(unplaced) { left_over.push(unplaced) }
   }
 

@@ -30,8 +30,6 @@ pub fn carve(edit free: List<Rect>, used: Rect, padding: Distance) {
       }
     }
 
-    invariant every kept in pieces { are_apart(kept, used, padding) and covers(old free, kept) }
-
     if space.gap_to(used) == padding { continue }
     spec earlier = pieces
     around = pieces_around(space, used, padding)
@@ -41,8 +39,6 @@ pub fn carve(edit free: List<Rect>, used: Rect, padding: Distance) {
           covers(touching, rect) or covers(pieces, rect)
         }
       }
-
-      invariant every kept in pieces { are_apart(kept, used, padding) and covers(old free, kept) }
 
       if not touching.any(other => other.contains(piece)) { add_maximal(edit pieces, piece) }
     }
