@@ -22,6 +22,8 @@ pub data Shape { width: Int, height: Int, may_turn: Bool = false }
 
 // Bins that keep one size.
 pub fn fixed(width: Length, height: Length) -> Sizing {
+  claim result.start == Extent { width, height } and result.limit == result.start
+
   size = Extent { width, height }
   Sizing { start: size, limit: size }
 }
@@ -29,6 +31,7 @@ pub fn fixed(width: Length, height: Length) -> Sizing {
 // Bins that start small, and grow rightward and downward as their items need.
 pub fn growing(start: Extent, limit: Extent, growth: Growth = :doubling) -> Sizing {
   require start.fits_in(limit)
+  claim result.start == start and result.limit == limit and result.growth == growth
 
   Sizing { start, limit, growth }
 }
@@ -77,11 +80,15 @@ pub type Packer<Item: Owned> {
     }
   }
 
+// Makes an empty packing. `shape_of` is a named function, and may be called more than once for an
+// item.
 pub fn Packer.new(
   take shape_of: fn(Item) -> Shape,
   sizing: Sizing,
   options: Options = Options {},
 ) -> Packer<Item> {
+  claim result.bins.is_empty() and result.sizing == sizing and result.options == options
+
   Packer { bins: [], sizing, options, shape_of }
 }
 

@@ -23,9 +23,10 @@ pub type Bin<Item: Owned> {
     }
   }
 
-  // No item overhangs the bin, and the bin is within its limit.
+  // No item overhangs the bin, and the bin is between its first size and its limit.
   claim every placement in @placements { is_within(placement.rect, @size) }
-  claim @size.width <= @sizing.limit.width and @size.height <= @sizing.limit.height
+  claim @sizing.start.width <= @size.width <= @sizing.limit.width
+  claim @sizing.start.height <= @size.height <= @sizing.limit.height
 
   // What's listed as free really is, and all that's free is listed.
   claim every space in @free { is_vacant(space, @placements, @sizing.limit, @padding) }
