@@ -14,3 +14,10 @@
 5. Nothing that's placed ever moves, whatever is added and however its bin grows.
 6. An addition that fails leaves the packing as it was.
 7. The same items, offered in the same way, give the same packing.
+
+## Other rules
+- All of a packer's bins have the same starting size and limit. Growth comes only from adding an item.
+- A bin is opened only for an item that goes in it, so a packer with no items has no bins.
+- A bin lists its items in the order that they were placed. A batch hands back its unplaced items in the order that it tried them, largest first.
+- An item that's larger than a bin can be is reported as `:too_large`, even if the bins are also full.
+- A square item is never turned.
