@@ -1,6 +1,7 @@
-// Checks the rules in NOTES.md on generated items, from outside the package. The checks look at
-// single cells, and use none of the package's geometry.
+// Checks the rules in NOTES.md, and README.md's "How it chooses", on generated items from outside
+// the package. The checks look at single cells, and use none of the package's geometry.
 
+import random
 import rectpack { Bin, Extent, Growth, Options, Packer, Reason, Shape }
 
 type Side = Int where 0 <= it <= 7
@@ -119,6 +120,94 @@ fn verdict(bins: [Bin<Item>], item: Item, setup: Setup) -> Verdict {
   if setup.max_bins == bins.size { :refused(:no_room) } else { :in_bin(bins.size) }
 }
 
+fn is_clear(blocked: Set<(Int, Int)>, size: Extent, area: [(Int, Int)]) -> Bool {
+  area.all(((x, y)) => 0 <= x < size.width and 0 <= y < size.height and not blocked.has((x, y)))
+}
+
+// The width and height of each free rectangle that has this top left corner, and can't be
+// stretched.
+fn spaces_at(blocked: Set<(Int, Int)>, size: Extent, left: Int, top: Int) -> List<(Int, Int)> {
+  var found = List<(Int, Int)>()
+  for width in 1..=size.width - left {
+    var height = 0
+    while is_clear(blocked, size, cells(left, top + height, width, 1, 0)) { height += 1 }
+    if height == 0 { break }
+    can_stretch = is_clear(blocked, size, cells(left - 1, top, 1, height, 0))
+      or is_clear(blocked, size, cells(left + width, top, 1, height, 0))
+      or is_clear(blocked, size, cells(left, top - 1, width, 1, 0))
+    if not can_stretch { found.push((width, height)) }
+  }
+
+  found
+}
+
+// `bin_size` is what the bin would grow to, and `spares` are measured in a bin of that size.
+data Choice { left: Int, top: Int, is_turned: Bool, bin_size: Extent, spares: List<Int> }
+
+// Tries an item at every cell of a bin, each way up that's allowed.
+fn choices(blocked: Set<(Int, Int)>, size: Extent, item: Item, setup: Setup) -> List<Choice> {
+  var found = List<Choice>()
+  for is_turned in [false, true] {
+    if is_turned and not item.may_turn { continue }
+    (width, height) = if is_turned { (item.height, item.width) } else { (item.width, item.height) }
+    for (left, top) in cells(0, 0, setup.width - width + 1, setup.height - height + 1, 0) {
+      bin_size = Extent {
+        width: side_for(left + width, size.width, setup.width, setup.growth),
+        height: side_for(top + height, size.height, setup.height, setup.growth),
+      }
+
+      for (across, down) in spaces_at(blocked, bin_size, left, top) {
+        if across < width or down < height { continue }
+        found.push(Choice {
+          left,
+          top,
+          is_turned,
+          bin_size,
+          spares: [across - width, down - height],
+        })
+      }
+    }
+  }
+
+  found
+}
+
+// Drops all but the choices that do best by one rule.
+fn narrow(edit remaining: List<Choice>, cost: fn(Choice) -> Int) {
+  least = remaining.map(cost).min() else panic("there's no choice")
+  remaining.retain(choice => cost(choice) == least)
+}
+
+// Says where in a bin an item should go. A bin that isn't in the list is a new one.
+fn best_choice(bins: [Bin<Item>], index: Int, item: Item, setup: Setup) -> Choice {
+  var remaining = if bins.get(index) is some(bin) {
+    choices(check_bin(bin, setup), bin.size, item, setup)
+  } else {
+    choices(Set(), setup.start(), item, setup)
+  }
+
+  narrow(edit remaining, choice => max(choice.bin_size.width, choice.bin_size.height))
+  narrow(edit remaining, choice => min(choice.bin_size.width, choice.bin_size.height))
+  narrow(edit remaining, choice => choice.spares.sorted()[0])
+  narrow(edit remaining, choice => choice.spares.sorted()[1])
+  narrow(edit remaining, choice => if choice.is_turned { 1 } else { 0 })
+  narrow(edit remaining, choice => choice.top)
+  narrow(edit remaining, choice => choice.left)
+  remaining[0]
+}
+
+// Lists a batch in the order that it should be tried, without using a sort.
+fn largest_first(items: [Item]) -> List<Item> {
+  var ordered = List<Item>()
+  for longer in reverse 0..=7 {
+    for shorter in reverse 0..=longer {
+      ordered += items.filter(item => [item.width, item.height].sorted() == [shorter, longer])
+    }
+  }
+
+  ordered
+}
+
 fn ids_in(bins: [Bin<Item>]) -> List<Int> {
   bins.flat_map(bin => bin.placements.map(placement => placement.item.id))
 }
@@ -136,6 +225,10 @@ fn check_add(edit packer: Packer<Item>, item: Item, setup: Setup) {
       expect ids_in(packer.bins).sorted() == (ids_in(before) + [item.id]).sorted()
       last = packer.bins[spot.bin].placements.last() else panic("the bin is empty")
       expect last.item == item and last.rect == spot.rect and last.is_turned == spot.is_turned
+      best = best_choice(before, spot.bin, item, setup)
+      expect (spot.rect.left, spot.rect.top, spot.is_turned)
+        == (best.left, best.top, best.is_turned)
+      expect packer.bins[spot.bin].size == best.bin_size
       if before.get(spot.bin) is some(bin) and has_room(check_bin(bin, setup), item, bin.size) {
         expect packer.bins[spot.bin].size == bin.size
       }
@@ -153,7 +246,11 @@ fn check_add(edit packer: Packer<Item>, item: Item, setup: Setup) {
 
 fn check_add_all(edit packer: Packer<Item>, items: List<Item>, setup: Setup) {
   before = copy packer.bins
+  var singly = copy packer
+  refused = largest_first(items).filter(item => singly.add(item) is :unplaced(_))
   unplaced = packer.add_all(items)
+  expect packer.bins == singly.bins and unplaced.map(left => left.item) == refused
+
   accounted_for = ids_in(packer.bins) + unplaced.map(left => left.item.id)
   expect accounted_for.sorted() == (ids_in(before) + items.map(item => item.id)).sorted()
   for left in unplaced {
@@ -194,4 +291,27 @@ test "refused items leave no trace on where the others go" (setup: Setup, sketch
   for item in numbered(sketches, 0) {
     if first.add(item) is :placed(spot) { expect second.add(item) == :placed(spot) }
   }
+}
+
+// Generated lists seldom fill a bin with small items, which is where most ties are.
+test "crowded bins break their ties by the rules" {
+  var rng = random.new(each(0..20))
+  setup = Setup {
+    width: 8 + rng.below(3),
+    height: 8 + rng.below(3),
+    headroom: (rng.below(8), rng.below(8)),
+    growth: each(Growth.all),
+    padding: each(0, 1),
+    max_bins: none,
+  }
+
+  sketches = List.filled_by(25, _ => Sketch {
+    width: 1 + rng.below(4),
+    height: 1 + rng.below(4),
+    may_turn: rng.below(2) == 0,
+  })
+
+  var packer = packer_for(setup)
+  for item in numbered(sketches, 0) { check_add(edit packer, item, setup) }
+  check_add_all(edit packer, numbered(sketches, sketches.size), setup)
 }
