@@ -40,6 +40,37 @@ test "an item takes the space that fits it most closely" {
   expect offer(edit packer, shape(3, 3)) == "bin 0 at 0,7"
 }
 
+test "of two equally close fits, the one with less to spare on its other side wins" {
+  var packer = sheets(10, 10)
+  expect offer(edit packer, shape(4, 7)) == "bin 0 at 0,0"
+
+  // It would leave 1 and 8 to spare on the right, or 1 and 5 below.
+  expect offer(edit packer, shape(5, 2)) == "bin 0 at 0,7"
+}
+
+test "in a tie, upright comes before topmost and leftmost" {
+  // The spaces to the right of the square and below it are mirror images.
+  var packer = sheets(10, 10)
+  expect offer(edit packer, shape(6, 6)) == "bin 0 at 0,0"
+  (item, spot) = each((turnable(5, 3), "bin 0 at 0,6"), (turnable(3, 5), "bin 0 at 6,0"))
+  expect offer(edit packer, item) == spot
+}
+
+test "in a tie, topmost comes before leftmost" {
+  var packer = sheets(10, 10)
+  expect offer(edit packer, shape(6, 6)) == "bin 0 at 0,0"
+  expect offer(edit packer, shape(3, 3)) == "bin 0 at 6,0"
+}
+
+test "the last tie goes to the leftmost" {
+  var packer = sheets(8, 8)
+  expect offer(edit packer, shape(3, 6)) == "bin 0 at 0,0"
+  expect offer(edit packer, shape(5, 2)) == "bin 0 at 0,6"
+
+  // It would leave 0 and 2 to spare, at 3,0 or at 5,0.
+  expect offer(edit packer, shape(3, 6)) == "bin 0 at 3,0"
+}
+
 test "a later item goes back to a gap in an earlier bin" {
   var packer = sheets(10, 10)
   expect offer(edit packer, shape(10, 8)) == "bin 0 at 0,0"
@@ -95,6 +126,14 @@ test "a batch is packed largest first, which can fit what single additions don't
   expect singly.bins.size == 3 and together.bins.size == 2
 }
 
+test "a batch goes by the longer side and then the shorter, whichever way up they are" {
+  var packer = sheets(20, 20)
+  items: List<Shape> = [shape(3, 3), shape(4, 1), shape(2, 4), shape(4, 2), shape(1, 5)]
+  expect packer.add_all(items).is_empty()
+  expect packer.bins[0].placements.map(placement => placement.item)
+    == [shape(1, 5), shape(2, 4), shape(4, 2), shape(4, 1), shape(3, 3)]
+}
+
 test "a batch places what it can, and hands back all the rest" {
   var packer = sheets(10, 10, Options { max_bins: 1 })
   lowest = shape(Int.min_value(), Int.min_value())
@@ -139,6 +178,31 @@ test "a doubling bin fills up before it grows, and stays nearly square" {
       + [extent(16, 16)].repeat(8)
   expect offer(edit packer, shape(4, 4)) == "bin 1 at 0,0"
   expect packer.bins[1].size == extent(4, 4)
+}
+
+test "the spare is measured to a bin's edge, and not to its limit" {
+  var packer = Packer<Shape>.new(own_shape, growing(extent(10, 10), extent(100, 100)))
+  (first, second, spot) =
+    each((shape(4, 7), shape(6, 2), "bin 0 at 4,0"), (shape(7, 4), shape(2, 6), "bin 0 at 0,4"))
+  expect offer(edit packer, first) == "bin 0 at 0,0"
+  expect offer(edit packer, second) == spot
+}
+
+test "if a bin has to grow, the spare is measured after it has" {
+  var packer = Packer<Shape>.new(own_shape, growing(extent(4, 4), extent(8, 8)))
+
+  // Either way up leaves 1 and 3 to spare in the doubled bin, so the item stays upright.
+  expect offer(edit packer, turnable(3, 5)) == "bin 0 at 0,0"
+  expect packer.bins[0].size == extent(4, 8)
+}
+
+test "if a bin's longer side would be the same, it keeps its shorter side short" {
+  var packer = Packer<Shape>.new(own_shape, growing(extent(4, 6), extent(20, 20), :exact))
+  expect offer(edit packer, shape(4, 3)) == "bin 0 at 0,0"
+
+  // On the right it would leave nothing to spare across, but would widen the bin to 6.
+  expect offer(edit packer, shape(2, 2)) == "bin 0 at 0,3"
+  expect packer.bins[0].size == extent(4, 6)
 }
 
 test "an endless roll grows by just what's needed" {
