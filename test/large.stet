@@ -1,7 +1,10 @@
-// Packs far more items than the generated tests do, and paints each bin to check the result.
+// Packs far more items than the generated tests do. It paints each bin to check the result, and
+// compares every item's position with a recorded digest.
 
+import codec
 import random
 import rectpack { Bin, Extent, Options, Packer, Shape, Sizing }
+import sha256
 
 const padding = 2
 
@@ -52,7 +55,21 @@ fn paint(bin: Bin<Sprite>) -> Int {
   painted.count(cell => cell)
 }
 
-fn check_packing(count: Size, sizing: Sizing, least_percent_filled: Int) {
+// A digest of each bin's size, and of which item is where in it, in order.
+fn digest(bins: [Bin<Sprite>]) -> Text {
+  var listing = ""
+  for bin in bins {
+    listing.add("bin {bin.size.width} {bin.size.height}\n")
+    for placement in bin.placements {
+      rect = placement.rect
+      listing.add("{placement.item.id} {rect.left} {rect.top} {placement.is_turned}\n")
+    }
+  }
+
+  codec.hex(sha256.sha256(listing)[..8])
+}
+
+fn check_packing(count: Size, sizing: Sizing, least_percent_filled: Int, recorded: Str) {
   packer = pack(count, sizing)
   ids = packer.bins.flat_map(bin => bin.placements.map(placement => placement.item.id))
   if ids.sorted() != sprites(count).map(sprite => sprite.id) {
@@ -67,11 +84,23 @@ fn check_packing(count: Size, sizing: Sizing, least_percent_filled: Int) {
   for index, bin in pack(count, sizing).bins {
     if bin.placements != packer.bins[index].placements { fail Broken { rule: "a rerun differs" } }
   }
+
+  found = digest(packer.bins)
+  if found != recorded {
+    fail Broken { rule: "the packing has changed: its digest is {found}, and was {recorded}" }
+  }
 }
 
+// If a digest changes, then users' atlases will too. Only record a new one if that's what you
+// meant, and change "How it chooses" in README.md to match.
 fn main() {
   start = Extent { width: 16, height: 16 }
-  check_packing(20_000, rectpack.fixed(210, 297), 90)
-  check_packing(10_000, rectpack.growing(start, Extent { width: 1024, height: 1024 }), 85)
-  check_packing(5000, rectpack.growing(start, Extent { width: 8192, height: 8192 }, :exact), 90)
+  sheets = rectpack.fixed(210, 297)
+  pages = rectpack.growing(start, Extent { width: 1024, height: 1024 })
+  atlas = rectpack.growing(start, Extent { width: 8192, height: 8192 }, :exact)
+  roll = rectpack.growing(start, Extent { width: 500, height: Int.max_value() }, :exact)
+  check_packing(20_000, sheets, 90, "79fa775cfc49b1dd")
+  check_packing(10_000, pages, 85, "e5f623020c15148b")
+  check_packing(5000, atlas, 90, "3693ac89947d7abc")
+  check_packing(2000, roll, 90, "11f4db8e17044b93")
 }
