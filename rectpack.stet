@@ -109,6 +109,14 @@ pub fn Packer.add(edit self, take item: Item) -> Outcome<Item> {
 
   claim @sizing == old @sizing and @options == old @options
 
+  claim if result is :placed(spot) {
+    bins.grew_to_hold(
+      bin_or_new(old @bins, spot.bin, @sizing, @options),
+      @bins[spot.bin],
+      spot.rect,
+    )
+  }
+
   claim if result is :unplaced(unplaced) {
     is_justified(unplaced.reason, @shape_of(unplaced.item), @bins, @sizing.limit, @options)
   }
@@ -214,6 +222,16 @@ pub spec fn is_justified<Item: Owned>(
       bins.is_too_full(bin, shape.width, shape.height, shape.may_turn)
     }
   }
+}
+
+// The bin at an index, or the empty one that would be opened there.
+pub spec fn bin_or_new<Item: Owned>(
+  all: [Bin<Item>],
+  index: Size,
+  sizing: Sizing,
+  options: Options,
+) -> Bin<Item> {
+  if index < all.size { all[index] } else { bins.empty<Item>(sizing, options.padding) }
 }
 
 pub spec fn times_placed<Item: Owned>(all: [Bin<Item>], item: Item) -> Int {

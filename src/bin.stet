@@ -2,7 +2,7 @@
 
 import ./free_space
 import ./geometry { Distance, Extent, Rect, are_apart, has_size, is_within }
-import ./sizing { Sizing }
+import ./sizing { Sizing, is_called_for, size_to_reach }
 
 // If the item took a quarter turn, the rectangle's width is the item's height.
 pub data Placement<Item: Owned> { item: Item, rect: Rect, is_turned: Bool }
@@ -27,6 +27,14 @@ pub type Bin<Item: Owned> {
   claim every placement in @placements { is_within(placement.rect, @size) }
   claim @sizing.start.width <= @size.width <= @sizing.limit.width
   claim @sizing.start.height <= @size.height <= @sizing.limit.height
+
+  // The bin has only grown as far as its items called for.
+  claim @size.width == @sizing.start.width or any placement in @placements {
+    is_called_for(@sizing.growth, @size.width, placement.rect.right)
+  }
+  claim @size.height == @sizing.start.height or any placement in @placements {
+    is_called_for(@sizing.growth, @size.height, placement.rect.bottom)
+  }
 
   // What's listed as free really is, and all that's free is listed.
   claim every space in @free { is_vacant(space, @placements, @sizing.limit, @padding) }
@@ -71,7 +79,17 @@ pub spec fn has_settings<Item: Owned>(bin: Bin<Item>, sizing: Sizing, padding: I
   bin.sizing == sizing and bin.padding == padding
 }
 
+// The bin has grown by just the steps that it took to hold the rectangle, if any.
+pub spec fn grew_to_hold<Item: Owned>(before: Bin<Item>, after: Bin<Item>, rect: Rect) -> Bool {
+  (after.size.width, after.size.height)
+    == size_to_reach(before.sizing, before.size, rect.right, rect.bottom)
+}
+
 pub fn empty<Item: Owned>(sizing: Sizing, padding: Distance) -> Bin<Item> {
+  claim result.size == sizing.start
+    and result.placements.is_empty()
+    and has_settings(result, sizing, padding)
+
   Bin {
     size: sizing.start,
     placements: [],

@@ -23,16 +23,54 @@ internal fn Sizing.grown(self, size: Extent, rect: Rect) -> Extent {
 fn grown_side(growth: Growth, side: Length, needed: Length, limit: Length) -> Length {
   require needed <= limit
   claim result >= side and result >= needed and result <= max(side, limit)
+  claim result == side_to_reach(growth, side, needed, limit)
+  claim result == side or is_called_for(growth, result, needed)
 
   match growth {
     :exact => max(side, needed)
     :doubling => {
       var length = side
       while length < needed {
+        invariant side_to_reach(growth, length, needed, limit)
+          == side_to_reach(growth, side, needed, limit)
+
         length = if length > limit / 2 { limit } else { length * 2 }
       }
 
       length
     }
+  }
+}
+
+// The claims use these terms, which share no code with the functions above.
+
+// The first length that's enough, of those that a side passes through as it grows.
+pub spec fn side_to_reach(growth: Growth, side: Int, needed: Int, limit: Int) -> Int {
+  decreases needed - side
+
+  if side >= needed or side < 1 { return side }
+  match growth {
+    :exact => needed
+    :doubling => if 2 * side >= limit {
+      limit
+    } else {
+      side_to_reach(growth, 2 * side, needed, limit)
+    }
+  }
+}
+
+// The width and height that a bin grows to, if it has to grow, to reach a right and a bottom edge.
+pub spec fn size_to_reach(sizing: Sizing, size: Extent, right: Int, bottom: Int) -> (Int, Int) {
+  (
+    side_to_reach(sizing.growth, size.width, right, sizing.limit.width),
+    side_to_reach(sizing.growth, size.height, bottom, sizing.limit.height),
+  )
+}
+
+// A side that has grown ends at an item's far edge, or is less than twice as far if it doubles.
+pub spec fn is_called_for(growth: Growth, side: Int, edge: Int) -> Bool {
+  match growth {
+    :exact => side == edge
+    :doubling => side < 2 * edge
   }
 }
