@@ -42,6 +42,9 @@ pub type Bin<Item: Owned> {
     if is_vacant(rect, @placements, @sizing.limit, @padding) { free_space.covers(@free, rect) }
   }
 
+  // So each listed space is maximal, as a larger vacant one would be inside another in the list.
+  claim free_space.none_nested(@free)
+
   claim every space in @free {
     min(space.right - space.left, space.bottom - space.top) <= @largest_square
   }

@@ -7,6 +7,13 @@ pub spec fn covers(free: [Rect], rect: Rect) -> Bool {
   any space in free { is_inside(rect, space) }
 }
 
+// No rectangle in the list lies inside a different one.
+pub spec fn none_nested(free: [Rect]) -> Bool {
+  every inner in free {
+    every outer in free { inner == outer or not is_inside(inner, outer) }
+  }
+}
+
 // Takes `used`, and the padding around it, out of the free space.
 pub fn carve(edit free: List<Rect>, used: Rect, padding: Distance) {
   claim every space in free { are_apart(space, used, padding) and covers(old free, space) }
@@ -16,6 +23,8 @@ pub fn carve(edit free: List<Rect>, used: Rect, padding: Distance) {
     if covers(old free, rect) and are_apart(rect, used, padding) { covers(free, rect) }
   }
 
+  claim if none_nested(old free) { none_nested(free) }
+
   nearby = free.filter(space => space.gap_to(used) <= padding)
   free.retain(space => space.gap_to(used) >= padding)
 
@@ -24,6 +33,9 @@ pub fn carve(edit free: List<Rect>, used: Rect, padding: Distance) {
   touching = nearby.filter(space => space.gap_to(used) == padding)
   var pieces = List<Rect>()
   for at, space in nearby {
+    invariant none_nested(pieces)
+    invariant every kept in pieces { kept.gap_to(used) == padding and not covers(touching, kept) }
+    invariant every kept in pieces { covers(old free, kept) }
     invariant every rect: Rect {
       if covers(nearby[..at], rect) and are_apart(rect, used, padding) {
         covers(touching, rect) or covers(pieces, rect)
@@ -34,6 +46,9 @@ pub fn carve(edit free: List<Rect>, used: Rect, padding: Distance) {
     spec earlier = pieces
     around = pieces_around(space, used, padding)
     for done, piece in around {
+      invariant none_nested(pieces)
+      invariant every kept in pieces { kept.gap_to(used) == padding and not covers(touching, kept) }
+      invariant every kept in pieces { covers(old free, kept) }
       invariant every rect: Rect {
         if covers(earlier, rect) or covers(around[..done], rect) {
           covers(touching, rect) or covers(pieces, rect)
@@ -51,6 +66,7 @@ pub fn carve(edit free: List<Rect>, used: Rect, padding: Distance) {
 fn pieces_around(space: Rect, used: Rect, padding: Distance) -> List<Rect> {
   require space.gap_to(used) < padding
   claim every piece in result { are_apart(piece, used, padding) and is_inside(piece, space) }
+  claim every piece in result { piece.gap_to(used) == padding }
   claim every rect: Rect {
     if is_inside(rect, space) and are_apart(rect, used, padding) { covers(result, rect) }
   }
@@ -75,6 +91,8 @@ fn add_maximal(edit pieces: List<Rect>, piece: Rect) {
   claim every rect: Rect {
     if covers(old pieces, rect) or is_inside(rect, piece) { covers(pieces, rect) }
   }
+
+  claim if none_nested(old pieces) { none_nested(pieces) }
 
   if pieces.any(other => other.contains(piece)) { return }
   pieces.retain(other => not piece.contains(other))
