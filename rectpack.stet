@@ -110,6 +110,10 @@ pub fn Packer.add(edit self, take item: Item) -> Outcome<Item> {
   claim @sizing == old @sizing and @options == old @options
 
   claim if result is :placed(spot) {
+    is_best_spot(spot, @shape_of(old item), old @bins, @sizing, @options)
+  }
+
+  claim if result is :placed(spot) {
     bins.grew_to_hold(
       bin_or_new(old @bins, spot.bin, @sizing, @options),
       @bins[spot.bin],
@@ -222,6 +226,23 @@ pub spec fn is_justified<Item: Owned>(
       bins.is_too_full(bin, shape.width, shape.height, shape.may_turn)
     }
   }
+}
+
+// The spot is in the first bin with any room for the item, and is the best fit there.
+pub spec fn is_best_spot<Item: Owned>(
+  spot: Spot,
+  shape: Shape,
+  all: [Bin<Item>],
+  sizing: Sizing,
+  options: Options,
+) -> Bool {
+  chosen = bin_or_new(all, spot.bin, sizing, options)
+  bins.is_best_fit(chosen, spot.rect, spot.is_turned, shape.width, shape.height, shape.may_turn)
+    and every index, bin in all {
+      if index < spot.bin {
+        bins.is_too_full(bin, shape.width, shape.height, shape.may_turn)
+      }
+    }
 }
 
 // The bin at an index, or the empty one that would be opened there.

@@ -1,7 +1,9 @@
 // One bin: the items that it holds, and where the next one should go.
 
+part choice
+
 import ./free_space
-import ./geometry { Distance, Extent, Rect, are_apart, has_size, is_within }
+import ./geometry { Distance, Extent, Rect, are_apart, has_size, is_inside, is_within }
 import ./sizing { Sizing, is_called_for, size_to_reach }
 
 // If the item took a quarter turn, the rectangle's width is the item's height.
@@ -121,6 +123,18 @@ pub type Position { pub readonly rect: Rect, score: Score }
 
 pub fn Position.is_turned(self) -> Bool { @score.is_turned }
 
+spec fn parts(score: Score) -> (Int, Int, Int, Int, Bool, Int, Int) {
+  (
+    score.longer_bin_side,
+    score.shorter_bin_side,
+    score.least_spare,
+    score.most_spare,
+    score.is_turned,
+    score.top,
+    score.left,
+  )
+}
+
 // Tries an item in the top left corner of a free space, and scores it by "best short side fit".
 fn position_in<Item: Owned>(
   bin: Bin<Item>,
@@ -129,6 +143,10 @@ fn position_in<Item: Owned>(
   is_turned: Bool,
 ) -> Position? {
   proved require is_within(space, bin.sizing.limit)
+
+  spec choice = Choice { space, width: extent.width, height: extent.height, is_turned }
+  claim (result is not none) == fits(choice)
+  claim if result is some(position) { parts(position.score) == rank(choice, bin.sizing, bin.size) }
 
   if not extent.fits_in(space.extent()) { return none }
   rect = Rect.at(space.left, space.top, extent)
@@ -164,6 +182,10 @@ pub fn find_room<Item: Owned>(bin: Bin<Item>, extent: Extent, may_turn: Bool) ->
 
   claim if result is none { is_too_full(bin, extent.width, extent.height, may_turn) }
 
+  claim if result is some(position) {
+    is_best_fit(bin, position.rect, position.is_turned(), extent.width, extent.height, may_turn)
+  }
+
   if extent.shorter_side() > bin.largest_square { return none }
   var best: Position? = none
   for at, space in bin.free {
@@ -172,10 +194,36 @@ pub fn find_room<Item: Owned>(bin: Bin<Item>, extent: Extent, may_turn: Bool) ->
         and not (may_turn and extent.turned().fits_in(passed.extent()))
     }
 
+    invariant if best is some(position) {
+      any passed in bin.free[..at] {
+        chosen = choice_of(passed, extent.width, extent.height, position.is_turned())
+        fits(chosen)
+          and position.rect.left == passed.left
+          and position.rect.top == passed.top
+          and parts(position.score) == rank(chosen, bin.sizing, bin.size)
+      }
+    }
+
+    invariant if best is some(position) {
+      every passed in bin.free[..at] {
+        upright = choice_of(passed, extent.width, extent.height, false)
+        turned = choice_of(passed, extent.width, extent.height, true)
+        (not fits(upright) or parts(position.score) <= rank(upright, bin.sizing, bin.size))
+          and (not may_turn
+            or not fits(turned)
+            or parts(position.score) <= rank(turned, bin.sizing, bin.size))
+      }
+    }
+
     keep_better(edit best, position_in(bin, space, extent, false))
     if may_turn {
       keep_better(edit best, position_in(bin, space, extent.turned(), true))
     }
+  }
+
+  prove every space in bin.free { is_maximal(bin, space) }
+  prove every space: Rect {
+    if is_maximal(bin, space) { bin.free.has(space) }
   }
 
   best

@@ -1,0 +1,76 @@
+// README.md's "How it chooses", as the terms that the claims use. They look only at a bin's items
+// and settings, and share no code with the search, its scores or its list of free space.
+
+part of bin
+
+// A vacant rectangle that can't be stretched in any direction, even with the bin at its limit.
+spec fn is_maximal<Item: Owned>(bin: Bin<Item>, space: Rect) -> Bool {
+  can_take(bin, space) and every larger: Rect {
+    if can_take(bin, larger) and is_inside(space, larger) { larger == space }
+  }
+}
+
+// One way to place an item: in the top left corner of a space, and one way up. The width and height
+// are the item's as it would lie.
+spec data Choice { space: Rect, width: Int, height: Int, is_turned: Bool }
+
+spec fn choice_of(space: Rect, width: Int, height: Int, is_turned: Bool) -> Choice {
+  if is_turned {
+    Choice { space, width: height, height: width, is_turned }
+  } else {
+    Choice { space, width, height, is_turned }
+  }
+}
+
+spec fn fits(choice: Choice) -> Bool {
+  choice.space.left + choice.width <= choice.space.right
+    and choice.space.top + choice.height <= choice.space.bottom
+}
+
+// Of two choices, the one with the lower rank wins. The parts are compared in order.
+spec fn rank(choice: Choice, sizing: Sizing, size: Extent) -> (Int, Int, Int, Int, Bool, Int, Int) {
+  right = choice.space.left + choice.width
+  bottom = choice.space.top + choice.height
+  (bin_width, bin_height) = size_to_reach(sizing, size, right, bottom)
+  across = min(choice.space.right, bin_width) - right
+  down = min(choice.space.bottom, bin_height) - bottom
+  (
+    max(bin_width, bin_height),
+    min(bin_width, bin_height),
+    min(across, down),
+    max(across, down),
+    choice.is_turned,
+    choice.space.top,
+    choice.space.left,
+  )
+}
+
+// The item is in the corner of a maximal space, and no other such space would rank better, either
+// way up that's allowed.
+pub spec fn is_best_fit<Item: Owned>(
+  bin: Bin<Item>,
+  rect: Rect,
+  is_turned: Bool,
+  width: Int,
+  height: Int,
+  may_turn: Bool,
+) -> Bool {
+  any space: Rect {
+    chosen = choice_of(space, width, height, is_turned)
+    is_maximal(bin, space)
+      and fits(chosen)
+      and rect.left == space.left
+      and rect.top == space.top
+      and every other: Rect {
+        if is_maximal(bin, other) {
+          is_unbeaten(chosen, choice_of(other, width, height, false), bin.sizing, bin.size)
+            and (not may_turn
+              or is_unbeaten(chosen, choice_of(other, width, height, true), bin.sizing, bin.size))
+        }
+      }
+  }
+}
+
+spec fn is_unbeaten(chosen: Choice, rival: Choice, sizing: Sizing, size: Extent) -> Bool {
+  not fits(rival) or rank(chosen, sizing, size) <= rank(rival, sizing, size)
+}
