@@ -228,7 +228,8 @@ pub spec fn is_justified<Item: Owned>(
   }
 }
 
-// The spot is in the first bin with any room for the item, and is the best fit there.
+// The spot is in the first bin with any room for the item, grows it no more than any other
+// would, and is the best fit there.
 pub spec fn is_best_spot<Item: Owned>(
   spot: Spot,
   shape: Shape,
@@ -238,6 +239,7 @@ pub spec fn is_best_spot<Item: Owned>(
 ) -> Bool {
   chosen = bin_or_new(all, spot.bin, sizing, options)
   bins.is_best_fit(chosen, spot.rect, spot.is_turned, shape.width, shape.height, shape.may_turn)
+    and bins.grows_least(chosen, spot.rect, shape.width, shape.height, shape.may_turn)
     and every index, bin in all {
       if index < spot.bin {
         bins.is_too_full(bin, shape.width, shape.height, shape.may_turn)

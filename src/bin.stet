@@ -4,7 +4,7 @@ part choice
 
 import ./free_space
 import ./geometry { Distance, Extent, Rect, are_apart, has_size, is_inside, is_within }
-import ./sizing { Sizing, is_called_for, size_to_reach }
+import ./sizing { Sizing, further_takes_more, is_called_for, size_to_reach }
 
 // If the item took a quarter turn, the rectangle's width is the item's height.
 pub data Placement<Item: Owned> { item: Item, rect: Rect, is_turned: Bool }
@@ -186,6 +186,10 @@ pub fn find_room<Item: Owned>(bin: Bin<Item>, extent: Extent, may_turn: Bool) ->
     is_best_fit(bin, position.rect, position.is_turned(), extent.width, extent.height, may_turn)
   }
 
+  claim if result is some(position) {
+    grows_least(bin, position.rect, extent.width, extent.height, may_turn)
+  }
+
   if extent.shorter_side() > bin.largest_square { return none }
   var best: Position? = none
   for at, space in bin.free {
@@ -224,6 +228,17 @@ pub fn find_room<Item: Owned>(bin: Bin<Item>, extent: Extent, may_turn: Bool) ->
   prove every space in bin.free { is_maximal(bin, space) }
   prove every space: Rect {
     if is_maximal(bin, space) { bin.free.has(space) }
+  }
+
+  if best is some(position) {
+    proof best_fit_grows_least(
+      bin,
+      position.rect,
+      position.is_turned(),
+      extent.width,
+      extent.height,
+      may_turn,
+    )
   }
 
   best

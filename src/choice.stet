@@ -74,3 +74,72 @@ pub spec fn is_best_fit<Item: Owned>(
 spec fn is_unbeaten(chosen: Choice, rival: Choice, sizing: Sizing, size: Extent) -> Bool {
   not fits(rival) or rank(chosen, sizing, size) <= rank(rival, sizing, size)
 }
+
+// The rules below look at every position in the bin, and not just at the corners that are tried.
+
+// The longer side that the bin would have with an item in the rectangle, and then the shorter.
+spec fn sides_with<Item: Owned>(bin: Bin<Item>, rect: Rect) -> (Int, Int) {
+  (width, height) = size_to_reach(bin.sizing, bin.size, rect.right, rect.bottom)
+  (max(width, height), min(width, height))
+}
+
+// The bin doesn't grow for the item if it fits anywhere in it. If it has to, no other position
+// would have left it smaller.
+pub spec fn grows_least<Item: Owned>(
+  bin: Bin<Item>,
+  rect: Rect,
+  width: Int,
+  height: Int,
+  may_turn: Bool,
+) -> Bool {
+  every other: Rect {
+    if is_position_for(bin, other, width, height, may_turn) {
+      sides_with(bin, rect) <= sides_with(bin, other)
+        and (is_within(rect, bin.size) or not is_within(other, bin.size))
+    }
+  }
+}
+
+spec fn is_position_for<Item: Owned>(
+  bin: Bin<Item>,
+  rect: Rect,
+  width: Int,
+  height: Int,
+  may_turn: Bool,
+) -> Bool {
+  can_take(bin, rect)
+    and (has_size(rect, false, width, height) or (may_turn and has_size(rect, true, width, height)))
+}
+
+// Any position can slide up and left to the corner of a maximal space, where it needs no more of
+// the bin than it did.
+proof fn best_fit_grows_least<Item: Owned>(
+  bin: Bin<Item>,
+  rect: Rect,
+  is_turned: Bool,
+  width: Int,
+  height: Int,
+  may_turn: Bool,
+) {
+  require has_size(rect, is_turned, width, height), can_take(bin, rect)
+  require is_best_fit(bin, rect, is_turned, width, height, may_turn)
+  claim grows_least(bin, rect, width, height, may_turn)
+
+  prove every other: Rect {
+    if is_position_for(bin, other, width, height, may_turn) {
+      sides_with(bin, rect) <= sides_with(bin, other)
+    }
+  } by {
+    if bin.free.first_where(space => is_inside(other, space)) is some(space) {
+      prove is_maximal(bin, space)
+      right = space.left + other.right - other.left
+      bottom = space.top + other.bottom - other.top
+      further_takes_more(
+        bin.sizing.growth, bin.size.width, right, other.right, bin.sizing.limit.width,
+      )
+      further_takes_more(
+        bin.sizing.growth, bin.size.height, bottom, other.bottom, bin.sizing.limit.height,
+      )
+    }
+  }
+}

@@ -46,6 +46,7 @@ fn grown_side(growth: Growth, side: Length, needed: Length, limit: Length) -> Le
 
 // The first length that's enough, of those that a side passes through as it grows.
 pub spec fn side_to_reach(growth: Growth, side: Int, needed: Int, limit: Int) -> Int {
+  claim if 1 <= side <= limit and needed <= limit { max(side, needed) <= result <= limit }
   decreases needed - side
 
   if side >= needed or side < 1 { return side }
@@ -73,4 +74,13 @@ pub spec fn is_called_for(growth: Growth, side: Int, edge: Int) -> Bool {
     :exact => side == edge
     :doubling => side < 2 * edge
   }
+}
+
+// Reaching further never takes a shorter side.
+pub proof fn further_takes_more(growth: Growth, side: Int, near: Int, far: Int, limit: Int) {
+  require 1 <= side <= limit, near <= far <= limit
+  claim side <= side_to_reach(growth, side, near, limit) <= side_to_reach(growth, side, far, limit)
+  decreases far - side
+
+  if side < far and 2 * side < limit { further_takes_more(growth, 2 * side, near, far, limit) }
 }
