@@ -167,12 +167,14 @@ pub fn Packer.add_all(edit self, take items: List<Item>) -> List<Unplaced<Item>>
     is_justified(unplaced.reason, @shape_of(unplaced.item), @bins, @sizing.limit, @options)
   }
 
+  claim same as Packer.add_one_by_one
+
   claim if result.size == (old items).size { identical(@bins, old @bins) }
   claim @sizing == old @sizing and @options == old @options
 
   claim terminates
 
-  items.sort_by(item => batch_order(@shape_of(item)))
+  sort_batch(edit items, @shape_of)
   var left_over = List<Unplaced<Item>>()
   spec batch = items
   for at, item in take items {
@@ -191,6 +193,14 @@ pub fn Packer.add_all(edit self, take items: List<Item>) -> List<Unplaced<Item>>
   left_over
 }
 
+fn sort_batch<Item: Owned>(edit items: List<Item>, shape_of: fn(Item) -> Shape) {
+  // The largest come first, and those that tie keep their order.
+  claim items.sorted((a, b) => is_larger(shape_of(a), shape_of(b)))
+  claim keeps_ties(items, old items, (a, b) => is_larger(shape_of(a), shape_of(b)))
+
+  items.sort_by(item => batch_order(shape_of(item)))
+}
+
 // Sorts by the longer side and then the shorter, largest first. `~` reverses the order of Ints as
 // `-` would, but can't overflow.
 fn batch_order(shape: Shape) -> (Int, Int) {
@@ -202,6 +212,22 @@ fn spot_at(bin: Size, position: bins.Position) -> Spot {
 }
 
 // The claims above are written in these terms.
+
+// What a batch has to come to, however `add_all` goes about it. Only its claim uses this.
+fn Packer.add_one_by_one(edit self, take items: List<Item>) -> List<Unplaced<Item>> {
+  sort_batch(edit items, @shape_of)
+  var left_over = List<Unplaced<Item>>()
+  for item in take items {
+    if take @add(item) is :unplaced(unplaced) { left_over.push(unplaced) }
+  }
+
+  left_over
+}
+
+spec fn is_larger(a: Shape, b: Shape) -> Bool {
+  (max(a.width, a.height), min(a.width, a.height))
+    > (max(b.width, b.height), min(b.width, b.height))
+}
 
 pub spec fn suits(shape: Shape, rect: Rect, is_turned: Bool) -> Bool {
   geometry.has_size(rect, is_turned, shape.width, shape.height)
