@@ -61,6 +61,7 @@ pub data Unplaced<Item: Owned> { item: Item, reason: Reason }
 
 pub type Outcome<Item: Owned> = placed(Spot) | unplaced(Unplaced<Item>)
 
+// Its functions say `uses nothing`, so that no clock or random number can change a packing.
 pub type Packer<Item: Owned> {
   pub readonly bins: List<Bin<Item>>,  // In the order that they were opened. None is empty.
   pub readonly sizing: Sizing,
@@ -86,7 +87,7 @@ pub fn Packer.new(
   take shape_of: fn(Item) -> Shape,
   sizing: Sizing,
   options: Options = Options {},
-) -> Packer<Item> {
+) -> Packer<Item> uses nothing {
   claim result.bins.is_empty() and result.sizing == sizing and result.options == options
 
   Packer { bins: [], sizing, options, shape_of }
@@ -94,7 +95,7 @@ pub fn Packer.new(
 
 // Puts an item in the first bin that has room or can grow to make some, or else in a new one. If it
 // can't, it hands the item back and changes nothing.
-pub fn Packer.add(edit self, take item: Item) -> Outcome<Item> {
+pub fn Packer.add(edit self, take item: Item) -> Outcome<Item> uses nothing {
   claim if result is :unplaced(unplaced) {
     identical(unplaced.item, old item) and identical(self, old self)
   }
@@ -155,7 +156,7 @@ pub fn Packer.add(edit self, take item: Item) -> Outcome<Item> {
 
 // Adds a batch, and returns the items that couldn't be placed. It goes from the largest item to the
 // smallest, which usually packs more tightly than adding them as they come.
-pub fn Packer.add_all(edit self, take items: List<Item>) -> List<Unplaced<Item>> {
+pub fn Packer.add_all(edit self, take items: List<Item>) -> List<Unplaced<Item>> uses nothing {
   // Every item is placed or handed back, and none is both or appears twice.
   claim every item: Item {
     times_placed(@bins, item) + result.count(left => identical(left.item, item))
