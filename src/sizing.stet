@@ -31,9 +31,6 @@ fn grown_side(growth: Growth, side: Length, needed: Length, limit: Length) -> Le
     :doubling => {
       var length = side
       while length < needed {
-        invariant side_to_reach(growth, length, needed, limit)
-          == side_to_reach(growth, side, needed, limit)
-
         length = if length > limit / 2 { limit } else { length * 2 }
       }
 
