@@ -14,6 +14,7 @@
 5. Nothing that's placed ever moves, whatever is added and however its bin grows.
 6. An addition that fails leaves the packing as it was.
 7. The same items, offered in the same way, give the same packing.
+8. Each item goes where README.md's "How it chooses" says, so a new version moves none of my sprites unless that section changes.
 
 ## Other rules
 - All of a packer's bins have the same starting size and limit. Growth comes only from adding an item.

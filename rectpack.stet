@@ -110,6 +110,7 @@ pub fn Packer.add(edit self, take item: Item) -> Outcome<Item> uses nothing {
 
   claim @sizing == old @sizing and @options == old @options
 
+  // The item goes where README.md's "How it chooses" says, and its bin grows by the usual steps.
   claim if result is :placed(spot) {
     is_best_spot(spot, @shape_of(old item), old @bins, @sizing, @options)
   }
@@ -168,6 +169,7 @@ pub fn Packer.add_all(edit self, take items: List<Item>) -> List<Unplaced<Item>>
     is_justified(unplaced.reason, @shape_of(unplaced.item), @bins, @sizing.limit, @options)
   }
 
+  // It comes to the same as adding the items one at a time, largest first.
   claim same as Packer.add_one_by_one
 
   claim if result.size == (old items).size { identical(@bins, old @bins) }

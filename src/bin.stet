@@ -123,6 +123,7 @@ pub type Position { pub readonly rect: Rect, score: Score }
 
 pub fn Position.is_turned(self) -> Bool { @score.is_turned }
 
+// A score, in the form that `rank` gives.
 spec fn parts(score: Score) -> (Int, Int, Int, Int, Bool, Int, Int) {
   (
     score.longer_bin_side,
@@ -198,6 +199,7 @@ pub fn find_room<Item: Owned>(bin: Bin<Item>, extent: Extent, may_turn: Bool) ->
         and not (may_turn and extent.turned().fits_in(passed.extent()))
     }
 
+    // The best position is in the corner of a space that's been tried, and none of those beats it.
     invariant if best is some(position) {
       any passed in bin.free[..at] {
         chosen = choice_of(passed, extent.width, extent.height, position.is_turned())
@@ -225,6 +227,7 @@ pub fn find_room<Item: Owned>(bin: Bin<Item>, extent: Extent, may_turn: Bool) ->
     }
   }
 
+  // The spaces that were tried are exactly the maximal ones.
   prove every space in bin.free { is_maximal(bin, space) }
   prove every space: Rect {
     if is_maximal(bin, space) { bin.free.has(space) }
