@@ -1,6 +1,7 @@
 // A bin's free space, as a list of its maximal free rectangles: those that keep the padding from
 // every item, and can't be stretched in any direction. They may overlap each other.
 
+import cost
 import ./geometry { Distance, Rect, are_apart, is_inside }
 
 pub spec fn covers(free: [Rect], rect: Rect) -> Bool {
@@ -24,6 +25,10 @@ pub fn carve(edit free: List<Rect>, used: Rect, padding: Distance) {
   }
 
   claim if none_nested(old free) { none_nested(free) }
+
+  // However many spaces it cuts through, there's no more work than sorting them. The factor has
+  // room for the logarithm of any list's size.
+  claim cost.steps() <= 2000 * (old free.size + 1)
 
   nearby = free.filter(space => space.gap_to(used) <= padding)
   free.retain(space => space.gap_to(used) >= padding)

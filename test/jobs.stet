@@ -32,3 +32,37 @@ pub fn signs_on_a_roll(count: Size) -> Int {
 
   pack(signs, roll(), 0, is_batch: true)
 }
+
+// The seed decides the range of the items' sizes, their order, the kind of bin and the padding.
+pub fn drawn_job(count: Size, seed: Int) -> Int {
+  var rng = random.new(seed)
+  scales: List<Int> = [10, 300, bin_side / 4, bin_side, bin_side]
+  (widest, tallest) = (scales[rng.below(scales.size)], scales[rng.below(scales.size)])
+  (are_similar, may_turn) = (rng.below(3) == 0, rng.below(4) == 0)
+  var shapes = List.filled_by(count, _ => {
+    width = 1 + rng.below(widest)
+    height = if are_similar { (width * tallest).ceil_div(widest) } else { 1 + rng.below(tallest) }
+    Shape { width, height, may_turn }
+  })
+
+  // This is the order that they arrive in, which a batch changes.
+  match rng.below(5) {
+    0 => shapes.sort_by(shape => shape.width)
+    1 => shapes.sort_by(shape => -shape.width)
+    2 => shapes.sort_by(shape => shape.height)
+    3 => shapes.sort_by(shape => -shape.height)
+    else => {}
+  }
+
+  (endless, dot) = (Int.max_value(), Extent { width: 1, height: 1 })
+  growth = if rng.below(2) == 0 { rectpack.Growth.exact } else { :doubling }
+  sizing = match rng.below(5) {
+    0 => rectpack.fixed(bin_side, bin_side)
+    1 => rectpack.fixed(bin_side, 100 * bin_side)
+    2 => rectpack.growing(dot, Extent { width: bin_side, height: endless }, growth)
+    3 => rectpack.growing(dot, Extent { width: endless, height: bin_side }, growth)
+    else => rectpack.growing(dot, Extent { width: endless, height: endless }, growth)
+  }
+
+  pack(shapes, sizing, rng.below(3), is_batch: rng.below(2) == 0)
+}

@@ -6,7 +6,10 @@ set -eu
 count=2000
 most_per_square=300
 
-jobs="signs_on_a_roll($count)"
+jobs=$(
+  echo "signs_on_a_roll($count)"
+  for seed in $(seq 0 199); do echo "drawn_job($count, $seed)"; done
+)
 
 echo "$jobs" | stet eval test/jobs.stet --cost --for 5m | awk \
   -v expected="$(echo "$jobs" | wc -l)" -v count="$count" -v most="$most_per_square" '
