@@ -251,8 +251,32 @@ pub fn find_room<Item: Owned>(bin: Bin<Item>, extent: Extent, may_turn: Bool) ->
 pub fn place<Item: Owned>(edit bin: Bin<Item>, take item: Item, position: Position) {
   proved require can_take(bin, position.rect)
 
+  proof spaces_cannot_stretch(bin)
   bin.size = bin.sizing.grown(bin.size, position.rect)
   free_space.carve(edit bin.free, position.rect, bin.padding)
   bin.largest_square = free_space.largest_square(bin.free)
   bin.placements.push(Placement { item, rect: position.rect, is_turned: position.is_turned() })
+}
+
+// If a space could stretch into another, the result would be vacant too, and so inside a third.
+proof fn spaces_cannot_stretch<Item: Owned>(bin: Bin<Item>) {
+  claim free_space.none_stretch(bin.free)
+
+  prove every space in bin.free {
+    every other in bin.free { not free_space.stretches_into(space, other) }
+  } by {
+    if free_space.stretches_into(space, other) {
+      is_vertical = other.left <= space.left
+        and space.right <= other.right
+        and (other.top < space.top or space.bottom < other.bottom)
+      stretched = if is_vertical {
+        Rect { ..space, top: min(space.top, other.top), bottom: max(space.bottom, other.bottom) }
+      } else {
+        Rect { ..space, left: min(space.left, other.left), right: max(space.right, other.right) }
+      }
+
+      prove can_take(bin, stretched)
+      prove free_space.covers(bin.free, stretched)
+    }
+  }
 }

@@ -12,6 +12,12 @@ test "a strip that's no wider than the padding isn't free" {
   expect free.is_empty()
 }
 
+test "an item that cuts through a staircase leaves each step above it, and one space below" {
+  var free: List<Rect> = [rect(6, 0, 10, 10), rect(4, 1, 10, 10), rect(2, 2, 10, 10)]
+  carve(edit free, rect(2, 4, 10, 6), 0)
+  expect free == [rect(6, 0, 10, 4), rect(4, 1, 10, 4), rect(2, 2, 10, 4), rect(2, 6, 10, 10)]
+}
+
 const side = 8
 
 type Cell = Int where 0 <= it < side
