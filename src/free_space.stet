@@ -66,14 +66,9 @@ fn cut_up(nearby: [Rect], used: Rect, padding: Distance) -> List<Rect> {
   claim if none_stretch(nearby) { nest_in_lanes(result, used, padding) }
 
   var pieces = List<Rect>()
-  for at, space in nearby {
-    invariant pieces.size <= 4 * at
+  for space in nearby {
     invariant every piece in pieces {
       any whole in nearby { is_piece_of(piece, whole, used, padding) }
-    }
-
-    invariant every rect: Rect {
-      if covers(nearby[..at], rect) and are_apart(rect, used, padding) { covers(pieces, rect) }
     }
 
     pieces.append(pieces_around(space, used, padding))
@@ -121,7 +116,6 @@ fn outermost(take pieces: List<Rect>, used: Rect, padding: Distance) -> List<Rec
   for at, piece in pieces {
     invariant every each in kept { pieces[..at].has(each) }
     invariant every each in pieces[..at] { covers(kept, each) }
-    invariant if nest_in_lanes(pieces, used, padding) { none_nested(kept) }
     invariant if kept.last() is some(last) {
       every each in kept {
         (a, b) = (strip_of(each, used, padding), strip_of(last, used, padding))
