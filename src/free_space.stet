@@ -56,7 +56,7 @@ pub fn carve(edit free: List<Rect>, used: Rect, padding: Distance) {
 
 // Returns the pieces that are left of some spaces that reach `used` or its padding.
 fn cut_up(nearby: [Rect], used: Rect, padding: Distance) -> List<Rect> {
-  proved require every space in nearby { space.gap_to(used) <= padding }
+  require nearby.all(space => space.gap_to(used) <= padding)
   claim result.size <= 4 * nearby.size
   claim every piece in result { piece.gap_to(used) == padding and covers(nearby, piece) }
   claim every rect: Rect {
