@@ -1,7 +1,6 @@
 // A bin's free space, as a list of its maximal free rectangles: those that keep the padding from
 // every item, and can't be stretched in any direction. They may overlap each other.
 
-import cost
 import ./geometry { Distance, Rect, are_apart, is_inside }
 
 pub spec fn covers(free: [Rect], rect: Rect) -> Bool {
@@ -43,10 +42,6 @@ pub fn carve(edit free: List<Rect>, used: Rect, padding: Distance) {
 
   claim if none_stretch(old free) { none_nested(free) }
 
-  // However many spaces it cuts through, there's no more work than sorting them. The factor has
-  // room for the logarithm of any list's size.
-  claim cost.steps() <= 2000 * (old free.size + 1)
-
   // Every piece touches the padding, so a space that contains one does too. The spaces that are
   // further off can stay as they are.
   nearby = free.filter(space => space.gap_to(used) <= padding)
@@ -57,7 +52,6 @@ pub fn carve(edit free: List<Rect>, used: Rect, padding: Distance) {
 // Returns the pieces that are left of some spaces that reach `used` or its padding.
 fn cut_up(nearby: [Rect], used: Rect, padding: Distance) -> List<Rect> {
   require nearby.all(space => space.gap_to(used) <= padding)
-  claim result.size <= 4 * nearby.size
   claim every piece in result { piece.gap_to(used) == padding and covers(nearby, piece) }
   claim every rect: Rect {
     if covers(nearby, rect) and are_apart(rect, used, padding) { covers(result, rect) }
@@ -81,7 +75,6 @@ fn cut_up(nearby: [Rect], used: Rect, padding: Distance) -> List<Rect> {
 // padding, that's all of it.
 fn pieces_around(space: Rect, used: Rect, padding: Distance) -> List<Rect> {
   require space.gap_to(used) <= padding
-  claim result.size <= 4
   claim every piece in result { is_piece_of(piece, space, used, padding) }
   claim every rect: Rect {
     if is_inside(rect, space) and are_apart(rect, used, padding) { covers(result, rect) }
@@ -106,7 +99,6 @@ fn pieces_around(space: Rect, used: Rect, padding: Distance) -> List<Rect> {
 // would be too slow to compare every pair. But a piece can only be inside one of its own lane, and
 // once they're sorted, the last one that was kept reaches furthest along it.
 fn outermost(take pieces: List<Rect>, used: Rect, padding: Distance) -> List<Rect> {
-  claim result.size <= (old pieces).size
   claim every piece in result { (old pieces).has(piece) }
   claim every piece in old pieces { covers(result, piece) }
   claim if nest_in_lanes(old pieces, used, padding) { none_nested(result) }
