@@ -4,6 +4,8 @@ pub module
 
 must not panic
 
+part src/ways
+
 import ./src/bin as bins
 import ./src/geometry
 import ./src/sizing as sizes
@@ -177,7 +179,7 @@ pub fn Packer.add_all(edit self, take items: List<Item>) -> List<Unplaced<Item>>
 
   claim terminates
 
-  sort_batch(edit items, @shape_of)
+  sort_batch(edit items, @shape_of, :longer_side)
   var left_over = List<Unplaced<Item>>()
   spec batch = items
   for at, item in take items {
@@ -196,20 +198,6 @@ pub fn Packer.add_all(edit self, take items: List<Item>) -> List<Unplaced<Item>>
   left_over
 }
 
-fn sort_batch<Item: Owned>(edit items: List<Item>, shape_of: fn(Item) -> Shape) {
-  // The largest come first, and those that tie keep their order.
-  claim items.sorted((a, b) => is_larger(shape_of(a), shape_of(b)))
-  claim keeps_ties(items, old items, (a, b) => is_larger(shape_of(a), shape_of(b)))
-
-  items.sort_by(item => batch_order(shape_of(item)))
-}
-
-// Sorts by the longer side and then the shorter, largest first. `~` reverses the order of Ints as
-// `-` would, but can't overflow.
-fn batch_order(shape: Shape) -> (Int, Int) {
-  (~max(shape.width, shape.height), ~min(shape.width, shape.height))
-}
-
 fn spot_at(bin: Size, position: bins.Position) -> Spot {
   Spot { bin, rect: position.rect, is_turned: position.is_turned() }
 }
@@ -218,18 +206,13 @@ fn spot_at(bin: Size, position: bins.Position) -> Spot {
 
 // What a batch has to come to, however `add_all` goes about it. Only its claim uses this.
 fn Packer.add_one_by_one(edit self, take items: List<Item>) -> List<Unplaced<Item>> {
-  sort_batch(edit items, @shape_of)
+  sort_batch(edit items, @shape_of, :longer_side)
   var left_over = List<Unplaced<Item>>()
   for item in take items {
     if take @add(item) is :unplaced(unplaced) { left_over.push(unplaced) }
   }
 
   left_over
-}
-
-spec fn is_larger(a: Shape, b: Shape) -> Bool {
-  (max(a.width, a.height), min(a.width, a.height))
-    > (max(b.width, b.height), min(b.width, b.height))
 }
 
 pub spec fn suits(shape: Shape, rect: Rect, is_turned: Bool) -> Bool {

@@ -224,3 +224,29 @@ test "a bin doesn't grow for an item that's refused" {
 }
 
 expect "{Reason.too_large}" == "it's larger than a bin can be"
+
+fn sorted_by_order(take items: List<Shape>, order: Order) -> List<Shape> {
+  sort_batch(edit items, own_shape, order)
+  items
+}
+
+test "each order goes largest first, and items that tie keep their order" {
+  (a, b, c, d, e) = (shape(2, 6), turnable(4, 3), shape(6, 2), shape(1, 7), turnable(4, 6))
+  items: List<Shape> = [a, b, c, d, e]
+  expect sorted_by_order(items, :longer_side) == [d, e, a, c, b]
+  expect sorted_by_order(items, :area) == [e, a, b, c, d]
+  expect sorted_by_order(items, :height) == [d, e, a, b, c]
+  expect sorted_by_order(items, :width) == [c, e, b, a, d]
+}
+
+test "an item with a side under 1 has an area of 0, even if both are negative" {
+  lowest = Int.min_value()
+  flat: List<Shape> = [shape(-3, 5), shape(0, 9), shape(-4, -4), shape(lowest, lowest)]
+  expect sorted_by_order(flat + [shape(1, 1)], :area) == [shape(1, 1)] + flat
+}
+
+test "the largest areas are told apart when they differ by 1" {
+  most = Int.max_value()
+  (oblong, square) = (shape(most, most - 2), shape(most - 1, most - 1))
+  expect sorted_by_order([oblong, square], :area) == [square, oblong]
+}
