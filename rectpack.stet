@@ -131,13 +131,20 @@ pub fn Packer.add(edit self, take item: Item) -> Outcome<Item> uses nothing {
 
   claim terminates
 
-  shape = @shape_of(item)
+  @add_held(item, :free)
+}
+
+// Adds an item as if the shape that it has when held were its own. So a refusal's reason is only
+// about that shape.
+fn Packer.add_held(edit self, take item: Item, hold: Hold) -> Outcome<Item> {
+  (shape, is_held_turned) = held(@shape_of(item), hold)
   if shape.width < 1 or shape.height < 1 { return :unplaced(Unplaced { item, reason: :no_area }) }
   extent = Extent { width: shape.width, height: shape.height }
   for index in 0..@bins.size {
     position = bins.find_room(@bins[index], extent, shape.may_turn) else continue
-    bins.place(edit @bins[index], item, position)
-    return :placed(spot_at(index, position))
+    spot = spot_at(index, position, is_held_turned)
+    bins.place(edit @bins[index], item, spot.rect, spot.is_turned)
+    return :placed(spot)
   }
 
   var bin = bins.empty<Item>(@sizing, @options.padding)
@@ -152,9 +159,10 @@ pub fn Packer.add(edit self, take item: Item) -> Outcome<Item> uses nothing {
     return :unplaced(Unplaced { item, reason: :no_room })
   }
 
-  bins.place(edit bin, item, position)
+  spot = spot_at(@bins.size, position, is_held_turned)
+  bins.place(edit bin, item, spot.rect, spot.is_turned)
   @bins.push(bin)
-  :placed(spot_at(@bins.size - 1, position))
+  :placed(spot)
 }
 
 // Adds a batch, and returns the items that couldn't be placed. It goes from the largest item to the
@@ -179,7 +187,23 @@ pub fn Packer.add_all(edit self, take items: List<Item>) -> List<Unplaced<Item>>
 
   claim terminates
 
-  sort_batch(edit items, @shape_of, :longer_side)
+  @add_all_by(items, Way { order: :longer_side, hold: :free })
+}
+
+// Adds a batch in the way that's named, and returns the items that couldn't be placed. Each item is
+// offered in order, lying as it's held. Then those that were refused are offered again, free to
+// turn if they may.
+pub fn Packer.add_all_by(edit self, take items: List<Item>, way: Way) -> List<Unplaced<Item>>
+    uses nothing {
+  sort_batch(edit items, @shape_of, way.order)
+
+  // An item that's refused while it's free would be refused again, so one pass is enough for those.
+  if way.hold is not :free { items = items_of(@offer_each(items, way.hold)) }
+  @offer_each(items, :free)
+}
+
+// One pass of a batch. It returns the items that were refused, in order.
+fn Packer.offer_each(edit self, take items: List<Item>, hold: Hold) -> List<Unplaced<Item>> {
   var left_over = List<Unplaced<Item>>()
   spec batch = items
   for at, item in take items {
@@ -188,18 +212,24 @@ pub fn Packer.add_all(edit self, take items: List<Item>) -> List<Unplaced<Item>>
         == times_placed(old @bins, other) + batch[..at].count_of(other)
     }
 
-    invariant every unplaced in left_over {
+    invariant hold is not :free or every unplaced in left_over {
       is_justified(unplaced.reason, @shape_of(unplaced.item), @bins, @sizing.limit, @options)
     }
 
-    if take @add(item) is :unplaced(unplaced) { left_over.push(unplaced) }
+    if take @add_held(item, hold) is :unplaced(unplaced) { left_over.push(unplaced) }
   }
 
   left_over
 }
 
-fn spot_at(bin: Size, position: bins.Position) -> Spot {
-  Spot { bin, rect: position.rect, is_turned: position.is_turned() }
+fn items_of<Item: Owned>(take refused: List<Unplaced<Item>>) -> List<Item> {
+  var items = List<Item>()
+  for unplaced in take refused { items.push(unplaced.item) }
+  items
+}
+
+fn spot_at(bin: Size, position: bins.Position, is_held_turned: Bool) -> Spot {
+  Spot { bin, rect: position.rect, is_turned: is_held_turned or position.is_turned() }
 }
 
 // The claims above are written in these terms.

@@ -247,15 +247,15 @@ pub fn find_room<Item: Owned>(bin: Bin<Item>, extent: Extent, may_turn: Bool) ->
   best
 }
 
-// Puts an item in a position that `find_room` has just returned, and grows the bin to hold it.
-pub fn place<Item: Owned>(edit bin: Bin<Item>, take item: Item, position: Position) {
-  proved require can_take(bin, position.rect)
+// Puts an item in a rectangle that `find_room` has just returned, and grows the bin to hold it.
+pub fn place<Item: Owned>(edit bin: Bin<Item>, take item: Item, rect: Rect, is_turned: Bool) {
+  proved require can_take(bin, rect)
 
   proof spaces_cannot_stretch(bin)
-  bin.size = bin.sizing.grown(bin.size, position.rect)
-  free_space.carve(edit bin.free, position.rect, bin.padding)
+  bin.size = bin.sizing.grown(bin.size, rect)
+  free_space.carve(edit bin.free, rect, bin.padding)
   bin.largest_square = free_space.largest_square(bin.free)
-  bin.placements.push(Placement { item, rect: position.rect, is_turned: position.is_turned() })
+  bin.placements.push(Placement { item, rect, is_turned })
 }
 
 // If a space could stretch into another, the result would be vacant too, and so inside a third.

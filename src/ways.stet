@@ -10,6 +10,16 @@ pub type Order =
   | height       // And then width.
   | width        // And then height.
 
+// How an item that may turn lies when it's first offered. A square item, or one that may not turn,
+// is always upright.
+pub type Hold =
+  | free       // Either way up.
+  | upright    // Not turned.
+  | landscape  // With its longer side across.
+  | portrait   // With its longer side down.
+
+pub data Way { order: Order, hold: Hold }
+
 fn sort_batch<Item: Owned>(edit items: List<Item>, shape_of: fn(Item) -> Shape, order: Order) {
   // The largest come first, and those that tie keep their order.
   claim items.sorted((a, b) => is_larger(shape_of(a), shape_of(b), order))
@@ -26,6 +36,22 @@ fn sort_key(shape: Shape, order: Order) -> (i128, Int) {
     :area => (if width < 1 or height < 1 { 0 } else { -(i128(width) * height) }, 0)
     :height => (i128(~height), ~width)
     :width => (i128(~width), ~height)
+  }
+}
+
+// Returns the shape that an item has as it's held, and whether that took a turn.
+fn held(shape: Shape, hold: Hold) -> (Shape, Bool) {
+  needs_turn = match hold {
+    :free => return (shape, false)
+    :upright => false
+    :landscape => shape.width < shape.height
+    :portrait => shape.height < shape.width
+  }
+
+  if needs_turn and shape.may_turn {
+    (Shape { width: shape.height, height: shape.width, may_turn: false }, true)
+  } else {
+    (Shape { ..shape, may_turn: false }, false)
   }
 }
 

@@ -2,7 +2,7 @@
 // the package. The checks look at single cells, and use none of the package's geometry.
 
 import random
-import rectpack { Bin, Extent, Growth, Options, Packer, Reason, Shape }
+import rectpack { Bin, Extent, Growth, Hold, Options, Order, Packer, Reason, Shape, Unplaced, Way }
 
 type Side = Int where 0 <= it <= 7
 type BinSide = Int where 1 <= it <= 10
@@ -314,4 +314,116 @@ test "crowded bins break their ties by the rules" {
   var packer = packer_for(setup)
   for item in numbered(sketches, 0) { check_add(edit packer, item, setup) }
   check_add_all(edit packer, numbered(sketches, sketches.size), setup)
+}
+
+// Lists a batch in an order, by taking the first of the largest each time.
+fn in_order(take items: List<Item>, order: Order) -> List<Item> {
+  var ordered = List<Item>()
+  while items.map(item => bulk(item, order)).max() is some(most) {
+    at = items.find_where(item => bulk(item, order) == most) else panic("the largest is missing")
+    ordered.push(items.remove(at))
+  }
+
+  ordered
+}
+
+// Every side is one digit.
+fn bulk(item: Item, order: Order) -> Int {
+  match order {
+    :longer_side => max(bulk(item, :height), bulk(item, :width))
+    :area => cells(0, 0, item.width, item.height, 0).size
+    :height => 10 * item.height + item.width
+    :width => 10 * item.width + item.height
+  }
+}
+
+// An item with the same id, which can only lie as this one is held.
+fn as_held(item: Item, hold: Hold) -> Item {
+  if not item.may_turn { return item }
+  (shorter, longer) = (min(item.width, item.height), max(item.width, item.height))
+  match hold {
+    :free => item
+    :upright => Item { ..item, may_turn: false }
+    :landscape => Item { id: item.id, width: longer, height: shorter, may_turn: false }
+    :portrait => Item { id: item.id, width: shorter, height: longer, may_turn: false }
+  }
+}
+
+// Makes both passes by single additions. Those don't know that a held item was turned, so
+// `check_change` checks that against its rectangle.
+fn check_add_all_by(edit packer: Packer<Item>, items: List<Item>, way: Way, setup: Setup) {
+  before = copy packer.bins
+  var singly = copy packer, expected = List<Unplaced<Item>>()
+  refused =
+    in_order(items, way.order).filter(item => singly.add(as_held(item, way.hold)) is :unplaced(_))
+  for item in refused {
+    if singly.add(item) is :unplaced(left) { expected.push(left) }
+  }
+
+  expect packer.add_all_by(items, way) == expected
+  expect packer.bins.map(bin => bin.placements.map(placed => (placed.item.id, placed.rect)))
+    == singly.bins.map(bin => bin.placements.map(placed => (placed.item.id, placed.rect)))
+  for left in expected {
+    expect verdict(packer.bins, left.item, setup) == :refused(left.reason)
+  }
+
+  for bin in packer.bins {
+    expect not bin.placements.any(
+      placed => placed.is_turned and placed.item.width == placed.item.height
+    )
+  }
+
+  check_change(before, packer.bins, setup)
+}
+
+// A packing that's part filled, and a batch to add to it.
+data Job { setup: Setup, earlier: List<Sketch>, batch: List<Sketch> }
+
+fn Job.packer(self) -> Packer<Item> {
+  var packer = packer_for(@setup)
+  for item in numbered(@earlier, 0) { _ = packer.add(item) }
+  packer
+}
+
+fn Job.items(self) -> List<Item> { numbered(@batch, @earlier.size) }
+
+// In most generated jobs, few items fit and the way makes no difference. In these it does.
+fn crowded_job(seed: Int) -> Job {
+  var rng = random.new(seed)
+  setup = Setup {
+    width: 5 + rng.below(6),
+    height: 5 + rng.below(6),
+    headroom: (rng.below(8), rng.below(8)),
+    growth: Growth.all[rng.below(2)],
+    padding: rng.below(2),
+    max_bins: if rng.below(2) == 0 { none } else { 1 + rng.below(3) },
+  }
+
+  var earlier = List.filled_by(14, _ => Sketch {
+    width: 1 + rng.below(6),
+    height: 1 + rng.below(6),
+    may_turn: rng.below(4) > 0,
+  })
+
+  batch = earlier.split_off(rng.below(5))
+  Job { setup, earlier, batch }
+}
+
+test "a named way makes two passes, and breaks no rule" (job: Job, way: Way) {
+  var packer = job.packer()
+  check_add_all_by(edit packer, job.items(), way, job.setup)
+}
+
+test "every way follows the rules in crowded bins" {
+  job = crowded_job(each(0..20))
+  var packer = job.packer()
+  way = Way { order: each(Order.all), hold: each(Hold.all) }
+  check_add_all_by(edit packer, job.items(), way, job.setup)
+}
+
+test "the longer side, free, is a plain batch" (job: Job) {
+  var named = job.packer(), plain = job.packer()
+  expect named.add_all_by(job.items(), Way { order: :longer_side, hold: :free })
+    == plain.add_all(job.items())
+  expect named.bins == plain.bins
 }
