@@ -4,8 +4,9 @@ pub module
 
 must not panic
 
-part src/ways
+part src/ways, src/best
 
+import big
 import ./src/bin as bins
 import ./src/geometry
 import ./src/sizing as sizes
@@ -62,6 +63,9 @@ Reason is Shown {
 pub data Unplaced<Item: Owned> { item: Item, reason: Reason }
 
 pub type Outcome<Item: Owned> = placed(Spot) | unplaced(Unplaced<Item>)
+
+// The way that won, and the items that it couldn't place.
+pub data Best<Item: Owned> { way: Way, unplaced: List<Unplaced<Item>> }
 
 // Its functions say `uses nothing`, so that no clock or random number can change a packing.
 pub type Packer<Item: Owned> {
@@ -200,6 +204,13 @@ pub fn Packer.add_all_by(edit self, take items: List<Item>, way: Way) -> List<Un
   // An item that's refused while it's free would be refused again, so one pass is enough for those.
   if way.hold is not :free { items = items_of(@offer_each(items, way.hold)) }
   @offer_each(items, :free)
+}
+
+// Adds a batch in the way that leaves the fewest items unplaced, then the fewest bins, and then the
+// least area of bins. It tries all sixteen, so name the winner to repeat a job.
+pub fn Packer.add_all_best(edit self, take items: List<Item>) -> Best<Item> uses nothing {
+  way = best_way(@outline(), items.map(item => @shape_of(item)))
+  Best { way, unplaced: @add_all_by(items, way) }
 }
 
 // One pass of a batch. It returns the items that were refused, in order.

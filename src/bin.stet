@@ -105,6 +105,25 @@ pub fn empty<Item: Owned>(sizing: Sizing, padding: Distance) -> Bin<Item> {
   }
 }
 
+// Returns the same bin, with something else standing in for each item.
+pub fn map_items<Item: Owned, Other: Owned>(
+  bin: Bin<Item>,
+  stand_in: pure fn(Item) -> Other,
+) -> Bin<Other> {
+  Bin {
+    size: bin.size,
+    placements: bin.placements.map(placed => Placement {
+      item: stand_in(placed.item),
+      rect: placed.rect,
+      is_turned: placed.is_turned,
+    }),
+    padding: bin.padding,
+    sizing: bin.sizing,
+    free: bin.free,
+    largest_square: bin.largest_square,
+  }
+}
+
 // How good a position is. The fields are compared in order, and lower is better. So a bin grows
 // only when it must, and then stays as near to a small square as it can.
 type Score {

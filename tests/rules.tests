@@ -427,3 +427,42 @@ test "the longer side, free, is a plain batch" (job: Job) {
     == plain.add_all(job.items())
   expect named.bins == plain.bins
 }
+
+fn ranking(packer: Packer<Item>, unplaced: [Unplaced<Item>]) -> (Int, Int, Int) {
+  (unplaced.size, packer.bins.size, packer.bins.sum(bin => bin.size.width * bin.size.height))
+}
+
+// Names each way on a copy of the packing, and expects the first of the best.
+fn check_add_all_best(job: Job) {
+  ways = [Order.longer_side, :area, :height, :width].flat_map(order => {
+    [Hold.free, :upright, :landscape, :portrait].map(hold => Way { order, hold })
+  })
+
+  var packer = job.packer()
+  best = packer.add_all_best(job.items())
+  won = ranking(packer, best.unplaced)
+  var is_earlier = true
+  for way in ways {
+    var named = job.packer()
+    unplaced = named.add_all_by(job.items(), way)
+    if way == best.way {
+      expect packer.bins == named.bins and best.unplaced == unplaced
+      is_earlier = false
+    }
+
+    rival = ranking(named, unplaced)
+    expect won < rival or (won == rival and not is_earlier)
+  }
+
+  var plain = job.packer(), rigid = job.packer()
+  left_by_plain = plain.add_all(job.items())
+  expect won <= ranking(plain, left_by_plain)
+  unturned = rigid.add_all_best(job.items().map(item => Item { ..item, may_turn: false }))
+  expect won <= ranking(rigid, unturned.unplaced)
+}
+
+test "the best way is no worse than any other, or than not turning" (job: Job) {
+  check_add_all_best(job)
+}
+
+test "the best way wins in crowded bins" { check_add_all_best(crowded_job(each(0..300))) }

@@ -1,6 +1,6 @@
-// Worked examples of a batch in a named way.
+// Worked examples of a batch in a named way, and in the best way.
 
-import rectpack { Hold, Options, Packer, Shape, Unplaced, Way }
+import rectpack { Extent, Hold, Options, Packer, Shape, Unplaced, Way }
 
 // These can't be copied, so each test also shows that a batch doesn't need to copy its items.
 unique type Card { name: Text, shape: Shape }
@@ -79,4 +79,94 @@ test "a held item opens a new bin before it turns, but a later addition isn't he
   expect packer.add_all_by([card("A", 10, 8), turnable("B", 2, 9)], way).is_empty()
   _ = packer.add(turnable("C", 2, 9))
   expect layout(packer) == ["10 by 10: A at 0,0; C at 0,8 turned", "10 by 10: B at 0,0"]
+}
+
+fn roll(width: Int) -> Packer<Card> {
+  (start, limit) = (Extent { width, height: 1 }, Extent { width, height: Int.max_value() })
+  Packer<Card>.new(shape_of, rectpack.growing(start, limit, :exact))
+}
+
+fn four_cards(width: Int, height: Int) -> List<Card> {
+  ["A", "B", "C", "D"].map(name => turnable(name, width, height))
+}
+
+test "the best way keeps four cards upright on one sheet" {
+  var plain = sheets(210, 297), packer = sheets(210, 297)
+  expect plain.add_all(four_cards(105, 148)).is_empty() and plain.bins.size == 2
+  best = packer.add_all_best(four_cards(105, 148))
+  expect best.way == Way { order: :longer_side, hold: :upright } and best.unplaced.is_empty()
+  expect layout(packer) == ["210 by 297: A at 0,0; B at 105,0; C at 0,148; D at 105,148"]
+}
+
+test "the best way turns all four cards, and naming it repeats the job" {
+  var packer = sheets(210, 297), again = sheets(210, 297)
+  best = packer.add_all_best(four_cards(148, 105))
+  expect best.way == Way { order: :longer_side, hold: :portrait } and best.unplaced.is_empty()
+  expect layout(packer)
+    == ["210 by 297: A at 0,0 turned; B at 105,0 turned; C at 0,148 turned; D at 105,148 turned"]
+  expect again.add_all_by(four_cards(148, 105), best.way).is_empty()
+  expect layout(again) == layout(packer)
+}
+
+test "going by height can shorten a roll" {
+  var plain = roll(10), packer = roll(10)
+  _ = plain.add_all([card("A", 4, 3), card("B", 5, 2), card("C", 2, 4)])
+  expect plain.bins[0].size == Extent { width: 10, height: 6 }
+  best = packer.add_all_best([card("A", 4, 3), card("B", 5, 2), card("C", 2, 4)])
+  expect best.way == Way { order: :height, hold: :free }
+  expect layout(packer) == ["10 by 5: C at 0,0; A at 2,0; B at 2,3"]
+}
+
+fn three_signs(unit: Int) -> List<Card> {
+  [card("A", 5 * unit, unit), card("B", 2 * unit, 3 * unit), card("C", 5 * unit, 2 * unit)]
+}
+
+test "going by area can shorten a roll, at any scale" {
+  unit = each(1, 100_000_000_000_000_000)
+  var plain = roll(10 * unit), packer = roll(10 * unit)
+  _ = plain.add_all(three_signs(unit))
+  expect plain.bins[0].size == Extent { width: 10 * unit, height: 4 * unit }
+  expect packer.add_all_best(three_signs(unit)).way == Way { order: :area, hold: :free }
+  expect layout(packer)
+    == ["{10 * unit} by {3 * unit}: C at 0,0; B at {5 * unit},0; A at 0,{2 * unit}"]
+}
+
+fn sheet_in_use() -> Packer<Card> {
+  var packer = sheets(10, 10, Options { padding: 1, max_bins: 1 })
+  _ = packer.add(card("old", 4, 4))
+  packer
+}
+
+test "the best way works around what's already placed" {
+  var plain = sheet_in_use(), packer = sheet_in_use()
+  expect refusals(plain.add_all([turnable("A", 7, 2), turnable("B", 6, 5)])) == ["B no_room"]
+  best = packer.add_all_best([turnable("A", 7, 2), turnable("B", 6, 5)])
+  expect best.way == Way { order: :area, hold: :free } and best.unplaced.is_empty()
+  expect layout(packer) == ["10 by 10: old at 0,0; B at 0,5; A at 7,0 turned"]
+}
+
+test "a plain batch wins if no way beats it, or if there's nothing to add" {
+  sizing = rectpack.growing(Extent { width: 32, height: 32 }, Extent { width: 256, height: 256 })
+  var packer = Packer<Card>.new(shape_of, sizing, Options { padding: 2, max_bins: 1 })
+  best = packer.add_all_best([card("A", 40, 60), turnable("B", 50, 12), turnable("C", 800, 600)])
+  expect best.way == Way { order: :longer_side, hold: :free }
+  expect refusals(best.unplaced) == ["C too_large"]
+  expect layout(packer) == ["64 by 64: A at 0,0; B at 42,0 turned"]
+
+  empty = packer.add_all_best([])
+  expect empty.way == best.way and empty.unplaced.is_empty()
+  expect layout(packer) == ["64 by 64: A at 0,0; B at 42,0 turned"]
+}
+
+// Three of the largest bins have more area than an i128 holds, and five more than 128 bits do.
+test "a small saving of area counts, however large the other bins are" {
+  (most, count) = (Int.max_value(), each(0..=9))
+  (dot, largest) = (Extent { width: 1, height: 1 }, Extent { width: most, height: most })
+  var packer = Packer<Card>.new(shape_of, rectpack.growing(dot, largest, :exact))
+  for _ in 0..count { _ = packer.add(card("full", most, most)) }
+
+  // A plain batch leaves its bin 4 by 4, which is larger by just 1.
+  best = packer.add_all_best([card("A", 1, 3), card("B", 4, 1), card("C", 3, 2)])
+  expect best.way == Way { order: :area, hold: :free }
+  expect layout(packer)[count] == "5 by 3: C at 0,0; B at 0,2; A at 4,0"
 }
