@@ -25,19 +25,23 @@ fn sort_batch<Item: Owned>(edit items: List<Item>, shape_of: fn(Item) -> Shape, 
   claim items.sorted((a, b) => is_larger(shape_of(a), shape_of(b), order))
   claim keeps_ties(items, old items, (a, b) => is_larger(shape_of(a), shape_of(b), order))
 
-  items.sort_by(item => sort_key(shape_of(item), order))
+  // Each order has its own sort, so that the others don't pay for the wide key that an area needs.
+  match order {
+    :longer_side => items.sort_by(item => by_longer_side(shape_of(item)))
+    :area => items.sort_by(item => by_area(shape_of(item)))
+    :height => items.sort_by(item => by_height(shape_of(item)))
+    :width => items.sort_by(item => by_width(shape_of(item)))
+  }
 }
 
 // Larger items have lower keys. `~` reverses the order of Ints as `-` would, but can't overflow.
-fn sort_key(shape: Shape, order: Order) -> (i128, Int) {
-  (width, height) = (shape.width, shape.height)
-  match order {
-    :longer_side => (i128(~max(width, height)), ~min(width, height))
-    :area => (if width < 1 or height < 1 { 0 } else { -(i128(width) * height) }, 0)
-    :height => (i128(~height), ~width)
-    :width => (i128(~width), ~height)
-  }
+fn by_longer_side(shape: Shape) -> (Int, Int) {
+  (~max(shape.width, shape.height), ~min(shape.width, shape.height))
 }
+
+fn by_area(shape: Shape) -> i128 { -(i128(max(shape.width, 0)) * max(shape.height, 0)) }
+fn by_height(shape: Shape) -> (Int, Int) { (~shape.height, ~shape.width) }
+fn by_width(shape: Shape) -> (Int, Int) { (~shape.width, ~shape.height) }
 
 // Returns the shape that an item has as it's held, and whether that took a turn.
 fn held(shape: Shape, hold: Hold) -> (Shape, Bool) {
@@ -61,8 +65,12 @@ spec fn is_larger(a: Shape, b: Shape, order: Order) -> Bool {
   match order {
     :longer_side => (max(a.width, a.height), min(a.width, a.height))
       > (max(b.width, b.height), min(b.width, b.height))
-    :area => max(a.width, 0) * max(a.height, 0) > max(b.width, 0) * max(b.height, 0)
+    :area => area_of(a) > area_of(b)
     :height => (a.height, a.width) > (b.height, b.width)
     :width => (a.width, a.height) > (b.width, b.height)
   }
+}
+
+spec fn area_of(shape: Shape) -> Int {
+  if shape.width < 1 or shape.height < 1 { 0 } else { shape.width * shape.height }
 }
