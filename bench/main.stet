@@ -2,6 +2,7 @@
 
 import random
 import rectpack { Extent, Options, Packer, Shape, Sizing }
+import ./ways
 
 fn own_shape(shape: Shape) -> Shape { shape }
 
@@ -38,6 +39,8 @@ fn measure(name: Str, shapes: [Shape], sizing: Sizing) {
 }
 
 fn main() {
+  ways.compare_all()
+
   small = Extent { width: 64, height: 64 }
   huge = Extent { width: 65_536, height: 65_536 }
   roll = rectpack.growing(

@@ -45,7 +45,7 @@ fn compare(name: Str, jobs: [List<Shape>]) {
   }
 }
 
-fn main() {
+pub fn compare_all() {
   compare("500 cards", [[Shape { width: 105, height: 148, may_turn: true }].repeat(500)])
   compare("200 jobs of 5 designs, 40 of each", List.filled_by(200, seed => mixed_job(seed, 5, 40)))
   compare("200 jobs of 30 different items", List.filled_by(200, seed => mixed_job(seed, 30, 1)))

@@ -25,6 +25,10 @@ fn afternoon_orders() -> List<Sticker> {
     + [Sticker { name: "Rush", width: 30, height: 14, color: "#cdb4db" }].repeat(8)
 }
 
+fn evening_orders() -> List<Sticker> {
+  [Sticker { name: "Sale", width: 22, height: 11, color: "#ffafcc" }].repeat(4)
+}
+
 fn draw_sticker(placement: Placement<Sticker>) -> Html {
   rect = placement.rect
   middle = "{F64(rect.left + rect.right) / 2.0} {F64(rect.top + rect.bottom) / 2.0}"
@@ -66,6 +70,11 @@ fn main() {
     if packer.add(sticker) is :unplaced(unplaced) {
       Log.line("left out {unplaced.item.name}: {unplaced.reason}")
     }
+  }
+
+  // The sheets are nearly full by now, so it's worth trying every way.
+  for unplaced in packer.add_all_best(evening_orders()).unplaced {
+    Log.line("left out {unplaced.item.name}: {unplaced.reason}")
   }
 
   Console.print(draw(packer.bins).text())

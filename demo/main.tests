@@ -7,6 +7,6 @@ test "every sticker is drawn or logged" with Console = FakeStdout.new(), Log = F
     "left out Poster: no bin has room for it, and no more bins are allowed",
   ]
 
-  ordered = morning_orders().size + afternoon_orders().size
+  ordered = morning_orders().size + afternoon_orders().size + evening_orders().size
   expect Console.out.utf8_lossy().count("<text") == ordered - 2
 }

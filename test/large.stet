@@ -22,10 +22,11 @@ fn sprites(count: Size) -> List<Sprite> {
 }
 
 // Offers half of the items as a batch, and the rest one by one.
-fn pack(count: Size, sizing: Sizing) -> Packer<Sprite> {
+fn pack(count: Size, sizing: Sizing, is_best: Bool) -> Packer<Sprite> {
   var packer = Packer<Sprite>.new(shape_of, sizing, Options { padding }), batch = sprites(count)
   late = batch.split_off(count / 2)
-  if not packer.add_all(batch).is_empty() { fail Broken { rule: "a batch was refused" } }
+  unplaced = if is_best { packer.add_all_best(batch).unplaced } else { packer.add_all(batch) }
+  if not unplaced.is_empty() { fail Broken { rule: "a batch was refused" } }
   for sprite in late {
     if packer.add(sprite) is :unplaced(_) { fail Broken { rule: "an item was refused" } }
   }
@@ -69,8 +70,14 @@ fn digest(bins: [Bin<Sprite>]) -> Text {
   codec.hex(sha256.sha256(listing)[..8])
 }
 
-fn check_packing(count: Size, sizing: Sizing, least_percent_filled: Int, recorded: Str) {
-  packer = pack(count, sizing)
+fn check_packing(
+  count: Size,
+  sizing: Sizing,
+  least_percent_filled: Int,
+  recorded: Str,
+  is_best: Bool = false,
+) {
+  packer = pack(count, sizing, is_best)
   ids = packer.bins.flat_map(bin => bin.placements.map(placement => placement.item.id))
   if ids.sorted() != sprites(count).map(sprite => sprite.id) {
     fail Broken { rule: "an item was lost or repeated" }
@@ -81,7 +88,7 @@ fn check_packing(count: Size, sizing: Sizing, least_percent_filled: Int, recorde
   Console.print("{count} items fill {percent_filled}% of {packer.bins.size} bins")
   if percent_filled < least_percent_filled { fail Broken { rule: "too much space is wasted" } }
 
-  for index, bin in pack(count, sizing).bins {
+  for index, bin in pack(count, sizing, is_best).bins {
     if bin.placements != packer.bins[index].placements { fail Broken { rule: "a rerun differs" } }
   }
 
@@ -103,4 +110,6 @@ fn main() {
   check_packing(10_000, pages, 85, "e5f623020c15148b")
   check_packing(5000, atlas, 90, "3693ac89947d7abc")
   check_packing(2000, roll, 90, "11f4db8e17044b93")
+  check_packing(20_000, sheets, 90, "6bfe915ee4823721", is_best: true)
+  check_packing(2000, roll, 90, "8413e509da0ca2f5", is_best: true)
 }
