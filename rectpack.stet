@@ -141,6 +141,42 @@ pub fn Packer.add(edit self, take item: Item) -> Outcome<Item> uses nothing {
 // Adds an item as if the shape that it has when held were its own. So a refusal's reason is only
 // about that shape.
 fn Packer.add_held(edit self, take item: Item, hold: Hold) -> Outcome<Item> {
+  spec lying = as_held(old @shape_of(item), hold)
+  claim if result is :unplaced(unplaced) {
+    identical(unplaced.item, old item)
+      and identical(self, old self)
+      and is_justified(unplaced.reason, lying, @bins, @sizing.limit, @options)
+  }
+
+  claim if result is :placed(spot) { only_gained(old @bins, @bins, old item, spot) }
+  claim nothing_moved(old @bins, @bins)
+  claim every other: Item {
+    times_placed(@bins, other)
+      == times_placed(old @bins, other)
+        + if result is :placed(_) and identical(other, old item) { 1 } else { 0 }
+  }
+
+  claim @sizing == old @sizing and @options == old @options
+
+  // A turn that the hold made is already in `lying`.
+  claim if result is :placed(spot) {
+    is_best_spot(
+      Spot { ..spot, is_turned: spot.is_turned and hold is :free },
+      lying,
+      old @bins,
+      @sizing,
+      @options,
+    )
+  }
+
+  claim if result is :placed(spot) {
+    bins.grew_to_hold(
+      bin_or_new(old @bins, spot.bin, @sizing, @options),
+      @bins[spot.bin],
+      spot.rect,
+    )
+  }
+
   (shape, is_held_turned) = held(@shape_of(item), hold)
   if shape.width < 1 or shape.height < 1 { return :unplaced(Unplaced { item, reason: :no_area }) }
   extent = Extent { width: shape.width, height: shape.height }
@@ -199,6 +235,21 @@ pub fn Packer.add_all(edit self, take items: List<Item>) -> List<Unplaced<Item>>
 // turn if they may.
 pub fn Packer.add_all_by(edit self, take items: List<Item>, way: Way) -> List<Unplaced<Item>>
     uses nothing {
+  // It keeps the same rules as `add_all`.
+  claim every item: Item {
+    times_placed(@bins, item) + result.count(left => identical(left.item, item))
+      == times_placed(old @bins, item) + (old items).count_of(item)
+  }
+
+  claim nothing_moved(old @bins, @bins)
+  claim every unplaced in result {
+    is_justified(unplaced.reason, @shape_of(unplaced.item), @bins, @sizing.limit, @options)
+  }
+
+  claim if result.size == (old items).size { identical(@bins, old @bins) }
+  claim @sizing == old @sizing and @options == old @options
+  claim terminates
+
   sort_batch(edit items, @shape_of, way.order)
 
   // An item that's refused while it's free would be refused again, so one pass is enough for those.
@@ -209,12 +260,41 @@ pub fn Packer.add_all_by(edit self, take items: List<Item>, way: Way) -> List<Un
 // Adds a batch in the way that leaves the fewest items unplaced, then the fewest bins, and then the
 // least area of bins. It tries all sixteen, so name the winner to repeat a job.
 pub fn Packer.add_all_best(edit self, take items: List<Item>) -> Best<Item> uses nothing {
+  // It keeps the same rules as `add_all`.
+  claim every item: Item {
+    times_placed(@bins, item) + result.unplaced.count(left => identical(left.item, item))
+      == times_placed(old @bins, item) + (old items).count_of(item)
+  }
+
+  claim nothing_moved(old @bins, @bins)
+  claim every unplaced in result.unplaced {
+    is_justified(unplaced.reason, @shape_of(unplaced.item), @bins, @sizing.limit, @options)
+  }
+
+  claim if result.unplaced.size == (old items).size { identical(@bins, old @bins) }
+  claim @sizing == old @sizing and @options == old @options
+  claim terminates
+
   way = best_way(@outline(), items.map(item => @shape_of(item)))
   Best { way, unplaced: @add_all_by(items, way) }
 }
 
 // One pass of a batch. It returns the items that were refused, in order.
 fn Packer.offer_each(edit self, take items: List<Item>, hold: Hold) -> List<Unplaced<Item>> {
+  claim every item: Item {
+    times_placed(@bins, item) + result.count(left => identical(left.item, item))
+      == times_placed(old @bins, item) + (old items).count_of(item)
+  }
+
+  claim nothing_moved(old @bins, @bins)
+  claim hold is not :free or every unplaced in result {
+    is_justified(unplaced.reason, @shape_of(unplaced.item), @bins, @sizing.limit, @options)
+  }
+
+  claim if result.size == (old items).size { identical(@bins, old @bins) }
+  claim @sizing == old @sizing and @options == old @options
+  claim result.size <= (old items).size
+
   var left_over = List<Unplaced<Item>>()
   spec batch = items
   for at, item in take items {
@@ -234,6 +314,11 @@ fn Packer.offer_each(edit self, take items: List<Item>, hold: Hold) -> List<Unpl
 }
 
 fn items_of<Item: Owned>(take refused: List<Unplaced<Item>>) -> List<Item> {
+  claim identical(result, (old refused).map(unplaced => unplaced.item))
+  claim every item: Item {
+    result.count_of(item) == (old refused).count(left => identical(left.item, item))
+  }
+
   var items = List<Item>()
   for unplaced in take refused { items.push(unplaced.item) }
   items

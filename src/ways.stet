@@ -74,3 +74,15 @@ spec fn is_larger(a: Shape, b: Shape, order: Order) -> Bool {
 spec fn area_of(shape: Shape) -> Int {
   if shape.width < 1 or shape.height < 1 { 0 } else { shape.width * shape.height }
 }
+
+// The shape that an item is offered in.
+spec fn as_held(shape: Shape, hold: Hold) -> Shape {
+  if not shape.may_turn { return shape }
+  (longer, shorter) = (max(shape.width, shape.height), min(shape.width, shape.height))
+  match hold {
+    :free => shape
+    :upright => Shape { ..shape, may_turn: false }
+    :landscape => Shape { width: longer, height: shorter, may_turn: false }
+    :portrait => Shape { width: shorter, height: longer, may_turn: false }
+  }
+}
