@@ -158,6 +158,8 @@ fn Packer.add_held(edit self, take item: Item, hold: Hold) -> Outcome<Item> {
 
   claim @sizing == old @sizing and @options == old @options
 
+  claim if hold is :free and old @must_refuse(item) { result is :unplaced(_) }
+
   // A turn that the hold made is already in `lying`.
   claim if result is :placed(spot) {
     is_best_spot(
@@ -250,11 +252,14 @@ pub fn Packer.add_all_by(edit self, take items: List<Item>, way: Way) -> List<Un
   claim @sizing == old @sizing and @options == old @options
   claim terminates
 
+  claim same as Packer.add_in_two_passes
+
   sort_batch(edit items, @shape_of, way.order)
+  refused = @offer_each(items, way.hold)
 
   // An item that's refused while it's free would be refused again, so one pass is enough for those.
-  if way.hold is not :free { items = items_of(@offer_each(items, way.hold)) }
-  @offer_each(items, :free)
+  if way.hold is :free { return refused }
+  @offer_each(items_of(refused), :free)
 }
 
 // Adds a batch in the way that leaves the fewest items unplaced, then the fewest bins, and then the
@@ -294,6 +299,11 @@ fn Packer.offer_each(edit self, take items: List<Item>, hold: Hold) -> List<Unpl
   claim if result.size == (old items).size { identical(@bins, old @bins) }
   claim @sizing == old @sizing and @options == old @options
   claim result.size <= (old items).size
+  claim if hold is :free and every item in old items { (old self).must_refuse(item) } {
+    identical(self, old self)
+      and result.size == (old items).size
+      and every i, left in result { identical(left.item, (old items)[i]) }
+  }
 
   var left_over = List<Unplaced<Item>>()
   spec batch = items
@@ -305,6 +315,12 @@ fn Packer.offer_each(edit self, take items: List<Item>, hold: Hold) -> List<Unpl
 
     invariant hold is not :free or every unplaced in left_over {
       is_justified(unplaced.reason, @shape_of(unplaced.item), @bins, @sizing.limit, @options)
+    }
+
+    invariant if hold is :free and every each in batch { (old self).must_refuse(each) } {
+      identical(self, old self)
+        and left_over.size == at
+        and every i, left in left_over { identical(left.item, batch[i]) }
     }
 
     if take @add_held(item, hold) is :unplaced(unplaced) { left_over.push(unplaced) }
@@ -339,6 +355,21 @@ fn Packer.add_one_by_one(edit self, take items: List<Item>) -> List<Unplaced<Ite
   }
 
   left_over
+}
+
+// The same for `add_all_by`.
+fn Packer.add_in_two_passes(edit self, take items: List<Item>, way: Way) -> List<Unplaced<Item>> {
+  sort_batch(edit items, @shape_of, way.order)
+  refused = @offer_each(items, way.hold)
+  @offer_each(items_of(refused), :free)
+}
+
+// There's a true reason to refuse the item, even if it's free to turn.
+spec fn Packer.must_refuse(self, item: Item) -> Bool {
+  shape = @shape_of(item)
+  is_justified(:no_area, shape, @bins, @sizing.limit, @options)
+    or is_justified(:too_large, shape, @bins, @sizing.limit, @options)
+    or is_justified(:no_room, shape, @bins, @sizing.limit, @options)
 }
 
 pub spec fn suits(shape: Shape, rect: Rect, is_turned: Bool) -> Bool {
