@@ -157,8 +157,7 @@ fn Packer.add_held(edit self, take item: Item, hold: Hold) -> Outcome<Item> {
   }
 
   claim @sizing == old @sizing and @options == old @options
-
-  claim if hold is :free and old @must_refuse(item) { result is :unplaced(_) }
+  claim if must_refuse(lying, old @bins, @sizing.limit, @options) { result is :unplaced(_) }
 
   // A turn that the hold made is already in `lying`.
   claim if result is :placed(spot) {
@@ -237,7 +236,7 @@ pub fn Packer.add_all(edit self, take items: List<Item>) -> List<Unplaced<Item>>
 // turn if they may.
 pub fn Packer.add_all_by(edit self, take items: List<Item>, way: Way) -> List<Unplaced<Item>>
     uses nothing {
-  // It keeps the same rules as `add_all`.
+  // It keeps the same rules as `add_all`. Its two passes are claimed in proved.stet.
   claim every item: Item {
     times_placed(@bins, item) + result.count(left => identical(left.item, item))
       == times_placed(old @bins, item) + (old items).count_of(item)
@@ -252,20 +251,17 @@ pub fn Packer.add_all_by(edit self, take items: List<Item>, way: Way) -> List<Un
   claim @sizing == old @sizing and @options == old @options
   claim terminates
 
-  claim same as Packer.add_in_two_passes
-
-  sort_batch(edit items, @shape_of, way.order)
-  refused = @offer_each(items, way.hold)
+  @sort_batch(edit items, way.order)
 
   // An item that's refused while it's free would be refused again, so one pass is enough for those.
-  if way.hold is :free { return refused }
-  @offer_each(items_of(refused), :free)
+  if way.hold is not :free { items = items_of(@offer_each(items, way.hold)) }
+  @offer_each(items, :free)
 }
 
 // Adds a batch in the way that leaves the fewest items unplaced, then the fewest bins, and then the
 // least area of bins. It tries all sixteen, so name the winner to repeat a job.
 pub fn Packer.add_all_best(edit self, take items: List<Item>) -> Best<Item> uses nothing {
-  // It keeps the same rules as `add_all`.
+  // It keeps the same rules as `add_all`. proved.stet compares it with the named ways.
   claim every item: Item {
     times_placed(@bins, item) + result.unplaced.count(left => identical(left.item, item))
       == times_placed(old @bins, item) + (old items).count_of(item)
@@ -285,7 +281,11 @@ pub fn Packer.add_all_best(edit self, take items: List<Item>) -> Best<Item> uses
 }
 
 // One pass of a batch. It returns the items that were refused, in order.
-fn Packer.offer_each(edit self, take items: List<Item>, hold: Hold) -> List<Unplaced<Item>> {
+internal fn Packer.offer_each(
+  edit self,
+  take items: List<Item>,
+  hold: Hold,
+) -> List<Unplaced<Item>> {
   claim every item: Item {
     times_placed(@bins, item) + result.count(left => identical(left.item, item))
       == times_placed(old @bins, item) + (old items).count_of(item)
@@ -299,7 +299,11 @@ fn Packer.offer_each(edit self, take items: List<Item>, hold: Hold) -> List<Unpl
   claim if result.size == (old items).size { identical(@bins, old @bins) }
   claim @sizing == old @sizing and @options == old @options
   claim result.size <= (old items).size
-  claim if hold is :free and every item in old items { (old self).must_refuse(item) } {
+
+  // This is why a second pass adds nothing to a free one.
+  spec is_futile = hold is :free
+    and old (every item in items { must_refuse(@shape_of(item), @bins, @sizing.limit, @options) })
+  claim if is_futile {
     identical(self, old self)
       and result.size == (old items).size
       and every i, left in result { identical(left.item, (old items)[i]) }
@@ -317,7 +321,7 @@ fn Packer.offer_each(edit self, take items: List<Item>, hold: Hold) -> List<Unpl
       is_justified(unplaced.reason, @shape_of(unplaced.item), @bins, @sizing.limit, @options)
     }
 
-    invariant if hold is :free and every each in batch { (old self).must_refuse(each) } {
+    invariant if is_futile {
       identical(self, old self)
         and left_over.size == at
         and every i, left in left_over { identical(left.item, batch[i]) }
@@ -329,7 +333,7 @@ fn Packer.offer_each(edit self, take items: List<Item>, hold: Hold) -> List<Unpl
   left_over
 }
 
-fn items_of<Item: Owned>(take refused: List<Unplaced<Item>>) -> List<Item> {
+internal fn items_of<Item: Owned>(take refused: List<Unplaced<Item>>) -> List<Item> {
   claim identical(result, (old refused).map(unplaced => unplaced.item))
   claim every item: Item {
     result.count_of(item) == (old refused).count(left => identical(left.item, item))
@@ -348,28 +352,13 @@ fn spot_at(bin: Size, position: bins.Position, is_held_turned: Bool) -> Spot {
 
 // What a batch has to come to, however `add_all` goes about it. Only its claim uses this.
 fn Packer.add_one_by_one(edit self, take items: List<Item>) -> List<Unplaced<Item>> {
-  sort_batch(edit items, @shape_of, :longer_side)
+  @sort_batch(edit items, :longer_side)
   var left_over = List<Unplaced<Item>>()
   for item in take items {
     if take @add(item) is :unplaced(unplaced) { left_over.push(unplaced) }
   }
 
   left_over
-}
-
-// The same for `add_all_by`.
-fn Packer.add_in_two_passes(edit self, take items: List<Item>, way: Way) -> List<Unplaced<Item>> {
-  sort_batch(edit items, @shape_of, way.order)
-  refused = @offer_each(items, way.hold)
-  @offer_each(items_of(refused), :free)
-}
-
-// There's a true reason to refuse the item, even if it's free to turn.
-spec fn Packer.must_refuse(self, item: Item) -> Bool {
-  shape = @shape_of(item)
-  is_justified(:no_area, shape, @bins, @sizing.limit, @options)
-    or is_justified(:too_large, shape, @bins, @sizing.limit, @options)
-    or is_justified(:no_room, shape, @bins, @sizing.limit, @options)
 }
 
 pub spec fn suits(shape: Shape, rect: Rect, is_turned: Bool) -> Bool {
@@ -395,6 +384,18 @@ pub spec fn is_justified<Item: Owned>(
       bins.is_too_full(bin, shape.width, shape.height, shape.may_turn)
     }
   }
+}
+
+// There's some true reason to refuse an item of this shape.
+spec fn must_refuse<Item: Owned>(
+  shape: Shape,
+  all: [Bin<Item>],
+  limit: Extent,
+  options: Options,
+) -> Bool {
+  is_justified(:no_area, shape, all, limit, options)
+    or is_justified(:too_large, shape, all, limit, options)
+    or is_justified(:no_room, shape, all, limit, options)
 }
 
 // The spot is in the first bin with any room for the item, grows it no more than any other

@@ -226,7 +226,7 @@ test "a bin doesn't grow for an item that's refused" {
 expect "{Reason.too_large}" == "it's larger than a bin can be"
 
 fn sorted_by_order(take items: List<Shape>, order: Order) -> List<Shape> {
-  sort_batch(edit items, own_shape, order)
+  sheets(1, 1).sort_batch(edit items, order)
   items
 }
 

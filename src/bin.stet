@@ -90,6 +90,25 @@ pub spec fn grew_to_hold<Item: Owned>(before: Bin<Item>, after: Bin<Item>, rect:
     == size_to_reach(before.sizing, before.size, rect.right, rect.bottom)
 }
 
+// The two bins differ only in that each item has been replaced by its stand-in.
+pub spec fn is_mapped<Item: Owned, Other: Owned>(
+  mapped: Bin<Other>,
+  bin: Bin<Item>,
+  stand_in: fn(Item) -> Other,
+) -> Bool {
+  has_settings(mapped, bin.sizing, bin.padding)
+    and mapped.size == bin.size
+    and mapped.free == bin.free
+    and mapped.largest_square == bin.largest_square
+    and mapped.placements.size == bin.placements.size
+    and every i, placed in bin.placements {
+      twin = mapped.placements[i]
+      identical(twin.item, stand_in(placed.item))
+        and twin.rect == placed.rect
+        and twin.is_turned == placed.is_turned
+    }
+}
+
 pub fn empty<Item: Owned>(sizing: Sizing, padding: Distance) -> Bin<Item> {
   claim result.size == sizing.start
     and result.placements.is_empty()
@@ -110,6 +129,8 @@ pub fn map_items<Item: Owned, Other: Owned>(
   bin: Bin<Item>,
   stand_in: pure fn(Item) -> Other,
 ) -> Bin<Other> {
+  claim is_mapped(result, bin, stand_in)
+
   Bin {
     size: bin.size,
     placements: bin.placements.map(placed => Placement {

@@ -20,17 +20,17 @@ pub type Hold =
 
 pub data Way { order: Order, hold: Hold }
 
-fn sort_batch<Item: Owned>(edit items: List<Item>, shape_of: fn(Item) -> Shape, order: Order) {
+internal fn Packer.sort_batch(self, edit items: List<Item>, order: Order) {
   // The largest come first, and those that tie keep their order.
-  claim items.sorted((a, b) => is_larger(shape_of(a), shape_of(b), order))
-  claim keeps_ties(items, old items, (a, b) => is_larger(shape_of(a), shape_of(b), order))
+  claim items.sorted((a, b) => is_larger(@shape_of(a), @shape_of(b), order))
+  claim keeps_ties(items, old items, (a, b) => is_larger(@shape_of(a), @shape_of(b), order))
 
   // Each order has its own sort, so that the others don't pay for the wide key that an area needs.
   match order {
-    :longer_side => items.sort_by(item => by_longer_side(shape_of(item)))
-    :area => items.sort_by(item => by_area(shape_of(item)))
-    :height => items.sort_by(item => by_height(shape_of(item)))
-    :width => items.sort_by(item => by_width(shape_of(item)))
+    :longer_side => items.sort_by(item => by_longer_side(@shape_of(item)))
+    :area => items.sort_by(item => by_area(@shape_of(item)))
+    :height => items.sort_by(item => by_height(@shape_of(item)))
+    :width => items.sort_by(item => by_width(@shape_of(item)))
   }
 }
 
