@@ -10,12 +10,8 @@ pub fn way_is_two_passes(packer: Packer<Int>, items: List<Int>, way: Way) -> Pro
   unplaced = named.add_all_by(items, way)
   packer.sort_batch(edit ordered, way.order)
   refused = by_hand.offer_each(ordered, way.hold)
-  prove if way.hold is :free { identical(unplaced, refused) }
-  prove if way.hold is :free { identical(named, by_hand) }
   expected = by_hand.offer_each(items_of(copy refused), :free)
   prove if way.hold is :free { identical(expected, refused) }
-  prove if way.hold is :free { identical(named, by_hand) }
-  prove if way.hold is not :free { identical(named, by_hand) }
   proof_only(identical(named, by_hand) and identical(unplaced, expected))
 }
 
@@ -57,6 +53,7 @@ pub fn best_is_unbeaten(original: Packer<Shape>, items: List<Shape>, way: Way) -
   prove identical(packer.outline().bins, packer.bins)
   prove identical(packer.outline(), packer)
   prove try_way(packer, items, way).area.value() == ranking(named, unplaced).2
+  prove try_way(packer, items, best.way) returns _
   prove try_way(packer, items, best.way).area.value() == ranking(searched, best.unplaced).2
   proof_only(
     (ranking(searched, best.unplaced), Int(best.way.order), Int(best.way.hold))

@@ -312,6 +312,7 @@ internal fn Packer.offer_each(
   var left_over = List<Unplaced<Item>>()
   spec batch = items
   for at, item in take items {
+    // Each item so far has been placed or refused.
     invariant every other: Item {
       times_placed(@bins, other) + left_over.count(left => identical(left.item, other))
         == times_placed(old @bins, other) + batch[..at].count_of(other)
