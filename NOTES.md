@@ -1,12 +1,12 @@
 # Notes
 
 ## Open questions about the spec
-None.
+- What should a swap do if the old item lies turned, and the new one is the same size but may not turn? The ticket says that the new item "lies as it did", and lists no refusal for this, but rule 4 forbids the turn. For now rule 4 wins: the new item comes back with a third reason, `:may_not_turn`, which is checked after the ticket's two. In the ticket's atlas, that's a 50 by 12 item that may not turn, at 42,0.
 
 ## Rules that must always hold
 1. No two items in a bin overlap, or are closer than the padding.
 2. No item overhangs its bin, and no bin is larger than its limit, or beyond the number allowed.
-3. Every item that I offer is placed exactly once, or handed back with the true reason.
+3. Every item that I offer is placed exactly once, or handed back with the true reason. A placed item only leaves if I swap it out.
 4. An item gets exactly its own size, and is turned only if I said that it may be.
 5. Nothing that's placed ever moves, whatever is added and however its bin grows.
 6. An addition that fails leaves the packing as it was.
@@ -16,13 +16,15 @@ None.
 10. With the best way, letting items turn never ranks worse than the same batch with none allowed to turn.
 11. The best way leaves exactly the packing and the unplaced items that naming it would have. The ways that lost leave no trace.
 12. Naming "longer side, free" gives exactly a plain batch.
+13. Every swap hands back exactly one item: the old one if it was made, and the new one if it wasn't. A swap that isn't made changes nothing.
+14. A swap changes no rectangle, no bin's size and no other item. Later additions go exactly where they would have gone without it.
 
-Rules 1 to 8 hold for every call that adds items.
+Rules 1 to 8 hold for every call that adds items, and rules 1 to 7 for a swap too.
 
 ## Other rules
 - All of a packer's bins have the same starting size and limit. Growth comes only from adding an item.
 - A bin is opened only for an item that goes in it, so a packer with no items has no bins.
-- A bin lists its items in the order that they were placed. A batch hands back its unplaced items in the order that it tried them, largest first by its way's order.
+- A bin lists its items in the order that they were placed, and one that's swapped in has the old one's place. A batch hands back its unplaced items in the order that it tried them, largest first by its way's order.
 - An item that's larger than a bin can be is reported as `:too_large`, even if the bins are also full.
 - A square item is never turned.
 - A hold gives way only when the item is refused. While another bin is allowed, an item that fits one as it's held opens it, even if it could have turned to fit an open bin.
