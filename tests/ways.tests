@@ -1,35 +1,7 @@
 // Worked examples of a batch in a named way, and in the best way.
 
-import rectpack { Extent, Hold, Options, Packer, Shape, Unplaced, Way }
-
-// These can't be copied, so each test also shows that a batch doesn't need to copy its items.
-unique type Card { name: Text, shape: Shape }
-
-fn shape_of(item: Card) -> Shape { item.shape }
-
-fn card(name: Str, width: Int, height: Int) -> Card {
-  Card { name, shape: Shape { width, height } }
-}
-
-fn turnable(name: Str, width: Int, height: Int) -> Card {
-  Card { name, shape: Shape { width, height, may_turn: true } }
-}
-
-fn sheets(width: Int, height: Int, options: Options = Options {}) -> Packer<Card> {
-  Packer<Card>.new(shape_of, rectpack.fixed(width, height), options)
-}
-
-// Describes each bin in a line.
-fn layout(packer: Packer<Card>) -> List<Text> {
-  packer.bins.map(bin => {
-    spots = bin.placements.map(placed => {
-      turn = if placed.is_turned { " turned" } else { "" }
-      "{placed.item.name} at {placed.rect.left},{placed.rect.top}{turn}"
-    })
-
-    "{bin.size.width} by {bin.size.height}: {spots.join("; ")}"
-  })
-}
+import rectpack { Extent, Hold, Options, Packer, Unplaced, Way }
+import ./cards { Card, card, layout, shape_of, sheets, turnable }
 
 fn refusals(unplaced: [Unplaced<Card>]) -> List<Text> {
   unplaced.map(left => "{left.item.name} {left.reason.name}")
