@@ -67,6 +67,24 @@ pub type Outcome<Item: Owned> = placed(Spot) | unplaced(Unplaced<Item>)
 // The way that won, and the items that it couldn't place.
 pub data Best<Item: Owned> { way: Way, unplaced: List<Unplaced<Item>> }
 
+// Why a swap wasn't made. If several apply, it's the first of them.
+pub type SwapReason = no_such_item | different_size | may_not_turn
+
+SwapReason is Shown {
+  fn text(self) -> LogLine {
+    match self {
+      :no_such_item => "no item has its top left corner there"
+      :different_size => "its width or height differs from the old item's"
+      :may_not_turn => "it may not turn, and the old item lies turned"
+    }
+  }
+}
+
+pub data Refused<Item: Owned> { item: Item, reason: SwapReason }
+
+// A swap hands back the old item if it was made, and the new one if it wasn't.
+pub type SwapOutcome<Item: Owned> = swapped(Item) | refused(Refused<Item>)
+
 // Its functions say `uses nothing`, so that no clock or random number can change a packing.
 pub type Packer<Item: Owned> {
   pub readonly bins: List<Bin<Item>>,  // In the order that they were opened. None is empty.
@@ -278,6 +296,31 @@ pub fn Packer.add_all_best(edit self, take items: List<Item>) -> Best<Item> uses
 
   way = best_way(@outline(), items.map(item => @shape_of(item)))
   Best { way, unplaced: @add_all_by(items, way) }
+}
+
+// Swaps a new item for the one whose rectangle has this top left corner, in the bin at this index.
+// The new item takes over its rectangle, its turn and its place in the bin's list. If it can't,
+// it's handed back and nothing changes.
+pub fn Packer.swap(edit self, bin: Int, left: Int, top: Int, take item: Item) -> SwapOutcome<Item>
+    uses nothing {
+  index = @find_item(bin, left, top) else return :refused(Refused { item, reason: :no_such_item })
+  placed = @bins[bin].placements[index]
+  (shape, old_shape) = (@shape_of(item), @shape_of(placed.item))
+  if shape.width != old_shape.width or shape.height != old_shape.height {
+    return :refused(Refused { item, reason: :different_size })
+  }
+
+  if placed.is_turned and not shape.may_turn {
+    return :refused(Refused { item, reason: :may_not_turn })
+  }
+
+  :swapped(bins.replace_item(edit @bins[bin], index, item))
+}
+
+// Returns the place in a bin's list of the item that has this top left corner.
+fn Packer.find_item(self, bin: Int, left: Int, top: Int) -> Size? {
+  found = try @bins.get(bin)
+  found.placements.find_where(placed => placed.rect.left == left and placed.rect.top == top)
 }
 
 // One pass of a batch. It returns the items that were refused, in order.

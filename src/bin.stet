@@ -298,6 +298,13 @@ pub fn place<Item: Owned>(edit bin: Bin<Item>, take item: Item, rect: Rect, is_t
   bin.placements.push(Placement { item, rect, is_turned })
 }
 
+// Puts an item in another's placement, and returns the one that was there.
+pub fn replace_item<Item: Owned>(edit bin: Bin<Item>, index: Size, take item: Item) -> Item {
+  require index < bin.placements.size
+
+  replace(edit bin.placements[index].item, item)
+}
+
 // If a space could stretch into another, the result would be vacant too, and so inside a third.
 proof fn spaces_cannot_stretch<Item: Owned>(bin: Bin<Item>) {
   claim free_space.none_stretch(bin.free)
