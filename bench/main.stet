@@ -38,6 +38,20 @@ fn measure(name: Str, shapes: [Shape], sizing: Sizing) {
   }
 }
 
+// Swaps every item for its like. They're all in one bin, where finding them takes longest.
+fn measure_swaps(count: Size, roll: Sizing) {
+  var packer = Packer<Shape>.new(own_shape, roll)
+  _ = packer.add_all(List.filled(count, Shape { width: 50, height: 20 }))
+  placements = copy packer.bins[0].placements
+  start = Clock.monotonic()
+  swapped = placements.count(
+    placed => packer.swap(0, placed.rect.left, placed.rect.top, placed.item) is :swapped(_)
+  )
+
+  took = Clock.monotonic() - start
+  Console.print("{count} labels on a roll: {swapped} swapped, {took.ms()} ms")
+}
+
 fn main() {
   ways.compare_all()
 
@@ -53,6 +67,7 @@ fn main() {
     measure("sprites on 2048 by 2048 pages", sprites, rectpack.fixed(2048, 2048))
     measure("stickers on A4 sheets", random_shapes(count, 20, 90), rectpack.fixed(210, 297))
     measure("posters, one to a sheet", random_shapes(count, 150, 210), rectpack.fixed(210, 297))
+    measure_swaps(count, roll)
     if count > 10_000 { continue }
     measure("sprites in one doubling atlas", sprites, rectpack.growing(small, huge))
     measure("sprites in one exact atlas", sprites, rectpack.growing(small, huge, :exact))

@@ -77,5 +77,12 @@ fn main() {
     Log.line("left out {unplaced.item.name}: {unplaced.reason}")
   }
 
+  // A customer cancels a bumper sticker, and another order of that size takes its spot.
+  parade = Sticker { name: "Parade", width: 230, height: 52, color: "#2a9d8f" }
+  match packer.swap(bin: 0, left: 0, top: 0, item: parade) {
+    :swapped(canceled) => Log.line("swapped out {canceled.name}")
+    :refused(refused) => Log.line("left out {refused.item.name}: {refused.reason}")
+  }
+
   Console.print(draw(packer.bins).text())
 }

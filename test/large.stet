@@ -98,6 +98,25 @@ fn check_packing(
   }
 }
 
+// Swaps every item for a twin, and then back again, which has to restore the packing.
+fn check_swaps(count: Size, sizing: Sizing) {
+  var packer = pack(count, sizing, is_best: false)
+  original = copy packer.bins
+  for is_back in [false, true] {
+    for index, bin in original {
+      for placed in bin.placements {
+        twin = Sprite { ..placed.item, id: placed.item.id + count }
+        (offered, expected) = if is_back { (placed.item, twin) } else { (twin, placed.item) }
+        if packer.swap(index, placed.rect.left, placed.rect.top, offered) != :swapped(expected) {
+          fail Broken { rule: "a swap handed back the wrong item" }
+        }
+      }
+    }
+  }
+
+  if packer.bins != original { fail Broken { rule: "swapping back left a trace" } }
+}
+
 // If a digest changes, then users' atlases will too. Only record a new one if that's what you
 // meant, and change "How it chooses" in README.md to match.
 fn main() {
@@ -112,4 +131,6 @@ fn main() {
   check_packing(2000, roll, 90, "11f4db8e17044b93")
   check_packing(20_000, sheets, 90, "6bfe915ee4823721", is_best: true)
   check_packing(2000, roll, 90, "8413e509da0ca2f5", is_best: true)
+  check_swaps(20_000, sheets)
+  check_swaps(5000, atlas)
 }
