@@ -303,6 +303,30 @@ pub fn Packer.add_all_best(edit self, take items: List<Item>) -> Best<Item> uses
 // it's handed back and nothing changes.
 pub fn Packer.swap(edit self, bin: Int, left: Int, top: Int, take item: Item) -> SwapOutcome<Item>
     uses nothing {
+  claim if result is :swapped(taken_out) {
+    0 <= bin < @bins.size
+      and bins.only_swapped((old @bins)[bin], @bins[bin], left, top, taken_out, old item)
+  }
+
+  claim @bins.size == (old @bins).size
+  claim every i, other in old @bins { i == bin or identical(@bins[i], other) }
+
+  // Exactly one item comes back, and none is lost or appears twice.
+  claim every other: Item {
+    times_placed(@bins, other) + (if identical(other, handed_back(result)) { 1 } else { 0 })
+      == times_placed(old @bins, other) + if identical(other, old item) { 1 } else { 0 }
+  }
+
+  // It's refused just when there's a reason, and for the first one.
+  spec reason = old reason_not_to_swap(@bins, bin, left, top, @shape_of(item))
+  claim (result is :swapped(_)) == (reason is none)
+  claim if result is :refused(refused) {
+    refused.reason == reason and identical(refused.item, old item) and identical(self, old self)
+  }
+
+  claim @sizing == old @sizing and @options == old @options
+  claim terminates
+
   index = @find_item(bin, left, top) else return :refused(Refused { item, reason: :no_such_item })
   placed = @bins[bin].placements[index]
   (shape, old_shape) = (@shape_of(item), @shape_of(placed.item))
@@ -498,4 +522,29 @@ pub spec fn only_gained<Item: Owned>(
     and after.size == max(before.size, spot.bin + 1)
     and identical(after[spot.bin].placements, earlier + [placement])
     and every index, bin in before { index == spot.bin or identical(after[index], bin) }
+}
+
+pub spec fn handed_back<Item: Owned>(outcome: SwapOutcome<Item>) -> Item {
+  match outcome {
+    :swapped(item) => item
+    :refused(refused) => refused.item
+  }
+}
+
+// The first reason, if there is one, why an item can't take the place of the one at this corner.
+pub spec fn reason_not_to_swap<Item: Owned>(
+  all: [Bin<Item>],
+  bin: Int,
+  left: Int,
+  top: Int,
+  shape: Shape,
+) -> SwapReason? {
+  placements = if 0 <= bin < all.size { all[bin].placements[..] } else { [] }
+  placed = placements.first_where(each => geometry.has_corner(each.rect, left, top))
+    else return :no_such_item
+  if not geometry.has_size(placed.rect, placed.is_turned, shape.width, shape.height) {
+    return :different_size
+  }
+
+  if suits(shape, placed.rect, placed.is_turned) { none } else { :may_not_turn }
 }

@@ -3,7 +3,7 @@
 part choice
 
 import ./free_space
-import ./geometry { Distance, Extent, Rect, are_apart, has_size, is_inside, is_within }
+import ./geometry { Distance, Extent, Rect, are_apart, has_corner, has_size, is_inside, is_within }
 import ./sizing { Sizing, further_takes_more, is_called_for, size_to_reach }
 
 // If the item took a quarter turn, the rectangle's width is the item's height.
@@ -106,6 +106,38 @@ pub spec fn is_mapped<Item: Owned, Other: Owned>(
       identical(twin.item, stand_in(placed.item))
         and twin.rect == placed.rect
         and twin.is_turned == placed.is_turned
+    }
+}
+
+// The two bins differ at most in their items.
+pub spec fn has_same_layout<Item: Owned>(a: Bin<Item>, b: Bin<Item>) -> Bool {
+  has_settings(a, b.sizing, b.padding)
+    and a.size == b.size
+    and a.free == b.free
+    and a.largest_square == b.largest_square
+    and a.placements.size == b.placements.size
+    and every i, placed in a.placements {
+      placed.rect == b.placements[i].rect and placed.is_turned == b.placements[i].is_turned
+    }
+}
+
+// One item has taken the place of another at this corner, and nothing else has changed.
+pub spec fn only_swapped<Item: Owned>(
+  before: Bin<Item>,
+  after: Bin<Item>,
+  left: Int,
+  top: Int,
+  taken_out: Item,
+  put_in: Item,
+) -> Bool {
+  has_same_layout(before, after)
+    and (any placed in before.placements { has_corner(placed.rect, left, top) })
+    and every i, placed in before.placements {
+      if has_corner(placed.rect, left, top) {
+        identical(placed.item, taken_out) and identical(after.placements[i].item, put_in)
+      } else {
+        identical(after.placements[i].item, placed.item)
+      }
     }
 }
 

@@ -67,3 +67,7 @@ pub spec fn has_size(rect: Rect, is_turned: Bool, width: Int, height: Int) -> Bo
     rect.right == rect.left + width and rect.bottom == rect.top + height
   }
 }
+
+pub spec fn has_corner(rect: Rect, left: Int, top: Int) -> Bool {
+  rect.left == left and rect.top == top
+}
