@@ -1,6 +1,10 @@
 // Laws that compare two calls. This file is only here for its proofs, and users can't import it.
 
-import ./rectpack { Packer, Shape, Unplaced, Way, items_of, try_way }
+import ./rectpack {
+  Outcome, Packer, Rect, Shape, Unplaced, Way, bin_or_new, is_best_spot, is_justified, items_of,
+  suits, try_way,
+}
+import ./src/bin as bins
 
 // A named way always comes to two passes, though it skips the second if the hold is free.
 pub fn way_is_two_passes(packer: Packer<Int>, items: List<Int>, way: Way) -> ProofOnly<Bool> {
@@ -63,4 +67,110 @@ pub fn best_is_unbeaten(original: Packer<Shape>, items: List<Shape>, way: Way) -
 
 spec fn ranking(packer: Packer<Shape>, unplaced: [Unplaced<Shape>]) -> (Int, Int, Int) {
   (unplaced.size, packer.bins.size, packer.bins.sum(bin => bin.size.width * bin.size.height))
+}
+
+// A swap leaves a packing like any that it was like before, such as its own earlier self.
+pub fn swap_keeps_alike(
+  packer: Packer<Int>,
+  twin: Packer<Int>,
+  corner: (Int, Int, Int),
+  item: Int,
+) -> ProofOnly<Bool> {
+  proved require are_alike(packer, twin)
+  claim result
+
+  (bin, left, top) = corner
+  var swapped = copy packer
+  _ = swapped.swap(bin, left, top, item)
+  proof_only(are_alike(swapped, twin))
+}
+
+// An item fares the same in two packings that are alike, and they stay alike. So however many are
+// added after a swap, each goes where it would have gone without it.
+pub fn add_keeps_alike(packer: Packer<Int>, twin: Packer<Int>, item: Int) -> ProofOnly<Bool> {
+  proved require are_alike(packer, twin)
+  claim result
+
+  var first = copy packer, second = copy twin
+  (outcome, expected) = (first.add(item), second.add(item))
+  proof layout_decides_outcome(packer, twin, outcome, expected, item)
+  proof_only(identical(outcome, expected) and are_alike(first, second))
+}
+
+// Swapping the old item back in always works, and restores the packing.
+pub fn swap_can_be_undone(
+  packer: Packer<Int>,
+  corner: (Int, Int, Int),
+  item: Int,
+) -> ProofOnly<Bool> {
+  claim result
+
+  (bin, left, top) = corner
+  var swapped = copy packer
+  :swapped(taken_out) = swapped.swap(bin, left, top, item) else return proof_only(true)
+  outcome = swapped.swap(bin, left, top, taken_out)
+  proof_only(outcome == :swapped(item) and identical(swapped, packer))
+}
+
+// The two packings have the same settings and layout, though their items may differ.
+spec fn are_alike<Item: Owned>(a: Packer<Item>, b: Packer<Item>) -> Bool {
+  a.sizing == b.sizing
+    and a.options == b.options
+    and identical(a.shape_of, b.shape_of)
+    and a.bins.size == b.bins.size
+    and every i, bin in a.bins { bins.has_same_layout(bin, b.bins[i]) }
+}
+
+// What `add` claims of its result.
+spec fn is_outcome_for<Item: Owned>(
+  outcome: Outcome<Item>,
+  packer: Packer<Item>,
+  item: Item,
+) -> Bool {
+  shape = packer.shape_of(item)
+  match outcome {
+    :placed(spot) => is_best_spot(spot, shape, packer.bins, packer.sizing, packer.options)
+      and suits(shape, spot.rect, spot.is_turned)
+      and spot.bin <= packer.bins.size
+      and packer.options.max_bins != spot.bin
+    :unplaced(unplaced) => identical(unplaced.item, item)
+      and is_justified(unplaced.reason, shape, packer.bins, packer.sizing.limit, packer.options)
+  }
+}
+
+proof fn layout_decides_outcome<Item: Owned>(
+  a: Packer<Item>,
+  b: Packer<Item>,
+  in_a: Outcome<Item>,
+  in_b: Outcome<Item>,
+  item: Item,
+) {
+  require are_alike(a, b), is_outcome_for(in_a, a, item), is_outcome_for(in_b, b, item)
+  claim identical(in_a, in_b)
+
+  shape = a.shape_of(item)
+  prove every i, bin in a.bins {
+    every rect: Rect { bins.can_take(bin, rect) == bins.can_take(b.bins[i], rect) }
+  }
+
+  prove if in_a is :placed(spot) {
+    bins.can_take(bin_or_new(a.bins, spot.bin, a.sizing, a.options), spot.rect)
+  }
+
+  prove if in_b is :placed(spot) {
+    bins.can_take(bin_or_new(b.bins, spot.bin, b.sizing, b.options), spot.rect)
+  }
+
+  if in_a is :placed(spot) and in_b is :placed(twin) {
+    prove spot.bin == twin.bin
+    bins.layout_decides_best_fit(
+      bin_or_new(a.bins, spot.bin, a.sizing, a.options),
+      bin_or_new(b.bins, twin.bin, b.sizing, b.options),
+      (spot.rect, spot.is_turned),
+      (twin.rect, twin.is_turned),
+      shape.width,
+      shape.height,
+      shape.may_turn,
+    )
+  }
 }

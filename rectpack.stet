@@ -90,7 +90,7 @@ pub type Packer<Item: Owned> {
   pub readonly bins: List<Bin<Item>>,  // In the order that they were opened. None is empty.
   pub readonly sizing: Sizing,
   pub readonly options: Options,
-  shape_of: fn(Item) -> Shape,
+  internal readonly shape_of: fn(Item) -> Shape,  // The laws in proved.stet read this.
 }
   // Each bin keeps its own rules (see src/bin.stet), for the limit and padding that were asked for.
   claim every bin in @bins {

@@ -109,12 +109,10 @@ pub spec fn is_mapped<Item: Owned, Other: Owned>(
     }
 }
 
-// The two bins differ at most in their items.
+// The two bins have the same settings, size and rectangles, whichever items are in those.
 pub spec fn has_same_layout<Item: Owned>(a: Bin<Item>, b: Bin<Item>) -> Bool {
   has_settings(a, b.sizing, b.padding)
     and a.size == b.size
-    and a.free == b.free
-    and a.largest_square == b.largest_square
     and a.placements.size == b.placements.size
     and every i, placed in a.placements {
       placed.rect == b.placements[i].rect and placed.is_turned == b.placements[i].is_turned
@@ -131,6 +129,8 @@ pub spec fn only_swapped<Item: Owned>(
   put_in: Item,
 ) -> Bool {
   has_same_layout(before, after)
+    and after.free == before.free
+    and after.largest_square == before.largest_square
     and (any placed in before.placements { has_corner(placed.rect, left, top) })
     and every i, placed in before.placements {
       if has_corner(placed.rect, left, top) {

@@ -143,3 +143,23 @@ proof fn best_fit_grows_least<Item: Owned>(
     }
   }
 }
+
+// A bin's layout leaves just one best fit, whichever items it holds.
+pub proof fn layout_decides_best_fit<Item: Owned>(
+  a: Bin<Item>,
+  b: Bin<Item>,
+  in_a: (Rect, Bool),
+  in_b: (Rect, Bool),
+  width: Int,
+  height: Int,
+  may_turn: Bool,
+) {
+  require has_same_layout(a, b), may_turn or not (in_a.1 or in_b.1)
+  require has_size(in_a.0, in_a.1, width, height), has_size(in_b.0, in_b.1, width, height)
+  require is_best_fit(a, in_a.0, in_a.1, width, height, may_turn)
+  require is_best_fit(b, in_b.0, in_b.1, width, height, may_turn)
+  claim in_a == in_b
+
+  prove every rect: Rect { can_take(a, rect) == can_take(b, rect) }
+  prove every space: Rect { is_maximal(a, space) == is_maximal(b, space) }
+}
