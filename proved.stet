@@ -15,6 +15,8 @@ pub fn way_is_two_passes(packer: Packer<Int>, items: List<Int>, way: Way) -> Pro
   packer.sort_batch(edit ordered, way.order)
   refused = by_hand.offer_each(ordered, way.hold)
   expected = by_hand.offer_each(items_of(copy refused), :free)
+
+  // After a free pass, a second one refuses the same items again.
   prove if way.hold is :free { identical(expected, refused) }
   proof_only(identical(named, by_hand) and identical(unplaced, expected))
 }
@@ -69,7 +71,7 @@ spec fn ranking(packer: Packer<Shape>, unplaced: [Unplaced<Shape>]) -> (Int, Int
   (unplaced.size, packer.bins.size, packer.bins.sum(bin => bin.size.width * bin.size.height))
 }
 
-// A swap leaves a packing like any that it was like before, such as its own earlier self.
+// Two packings that are alike, such as one and its copy, are still alike after a swap in either.
 pub fn swap_keeps_alike(
   packer: Packer<Int>,
   twin: Packer<Int>,
@@ -138,6 +140,7 @@ spec fn is_outcome_for<Item: Owned>(
   }
 }
 
+// Those claims allow just one outcome, and it doesn't depend on which items are already placed.
 proof fn layout_decides_outcome<Item: Owned>(
   a: Packer<Item>,
   b: Packer<Item>,

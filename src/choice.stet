@@ -161,5 +161,4 @@ pub proof fn layout_decides_best_fit<Item: Owned>(
   claim in_a == in_b
 
   prove every rect: Rect { can_take(a, rect) == can_take(b, rect) }
-  prove every space: Rect { is_maximal(a, space) == is_maximal(b, space) }
 }
