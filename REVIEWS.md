@@ -15,3 +15,52 @@ These follow the rules as they're written, but could hurt a user.
 1. **The best way can take 180 times as long as a plain batch.** Offer 50,000 cards of 105 by 148 that may turn, on A4 sheets (210 by 297) with padding 2. `add_all` takes 0.7 s. `add_all_best` takes 119 s, and comes to the same 25,000 sheets. 20,000 cards take 18 s. You've settled that tens of thousands of bins needn't be fast, but README.md's "10 to 30 times" and "100,000 take up to 20 s" wouldn't prepare a shop for this. A plain batch of 100,000 such cards that may not turn takes 53 s.
 2. **The best way can leave out far more items than adding them singly.** It ranks by the fewest unplaced, yet all sixteen ways go largest first. With one bin of 10 by 10, a 10 by 10 item and a hundred of 1 by 1, it leaves out 100, where 1 would do. Of 10,000 sprites with random sides up to 512, on one page of 16,384 by 16,384, it left out 6,280. Calling `add` on each, unsorted, left out 5,070. Should there be an order that goes smallest first?
 3. **A turned item's spot is closed to every item that may not turn.** Four cards of 148 by 105 that may turn go on an A4 sheet by the best way, and the first lies turned, in a rectangle of 105 by 148 at 0,0. Swap in a card there that may not turn. If it's 148 by 105, it's refused as `:may_not_turn`, which is the open question in NOTES.md. If it's 105 by 148, it would fill the rectangle exactly, but it's refused as `:different_size`, as the ticket asks.
+
+## 2027-01-06, at 95d0d5f
+**One bug found.** It stops an importer's release. I saw no wrong packing.
+
+### Bug: an ordinary `shape_of` can stop a user's program from being released
+**Input.** A game rounds its sprites up to whole blocks, for texture compression. In a new project that adds the package, run `stet release` on this:
+
+```stet
+import local/rectpack { Packer, Shape }
+
+data Sprite { width: Int, height: Int }
+
+fn shape_of(s: Sprite, block: Int) -> Shape {
+  Shape { width: s.width.round_up(block), height: s.height.round_up(block) }
+}
+
+fn main() {
+  var atlas = Packer<Sprite>.new(shape_of(_, 4), rectpack.fixed(256, 256))
+  _ = atlas.add(Sprite { width: 9, height: 9 })
+  Console.print("{atlas.bins[0].placements[0].rect}")
+}
+```
+
+**The right answer.** It's released, and prints a rectangle of 12 by 12 at 0,0, as it does after `stet build`. SPEC.md lets a user bring any type of item and a function for its size, and README.md puts no such limit on that function. This one is only ever given a block of 4, and the program has no claim or `must` line. The same function, stored in a small generic type of my own, releases.
+
+**What it did.** No release was built, and `stet prove` failed too:
+
+    release: FAILED: the claim at deps/local.rectpack/rectpack.stet:96 isn't proved.
+      It couldn't prove `step > 0` (integers.stet:438).
+      That's required by `Int.round_up`.
+
+These fail as well, each on a claim of the package:
+- A `shape_of` with one parameter, whose width is `s.width.ceil_div(s.frames)`.
+- One that calls the user's own helper, `with_bleed(side)`, which has `require side > 0`.
+- The program above with `require block > 0` in `shape_of`, or indexes as items with `require 0 <= id < sizes.size`.
+- A packer whose own `shape_of` just copies two fields, if the program stores `shape_of(_, 4)` from above in some other record, and never gives it to a packer.
+
+The program does release with `block: rectpack.Length`, or with `round_up(4)` written out, but README.md doesn't mention either. So does a `shape_of` that scales a float and has `else panic`, or looks up a key that may be missing.
+
+### What else I tried
+I looked where the first review didn't, from other projects that add the package.
+- **Other callers.** Optional, Bool and empty items, a generic wrapper, copies of one packer in four tasks, and a program that only swaps all released and gave the right answers. An importer's own tests of 5,000 items ran in seconds, and `stet prove deps` passed. The compiler refused each attempt to edit a packing from outside.
+- **JavaScript.** 1,000 generated jobs of batches, the best way and swaps, with sides up to about 2 × 10^18, printed the same natively and with `stet run --js`. I didn't try WebAssembly.
+- **Known answers.** 2,000 sets of squares, made by quartering one of 256 by 256, each packed back into exactly that size. 2,000 A4 sheets cut into as many as 128 pieces never took more than two sheets, and 1,035 took one in the best way.
+- **Changing one argument.** On those sheets, scaling everything by 7 kept every position to scale. A padding gave the same positions as making the items and the bin that much larger.
+- **Times.** 160 jobs, at 2,000 and 8,000 items, including endless bins, sideways rolls, crossed strips, equal tiles, and the best way called for every ten items. The slowest took 5 s. With a `shape_of` that scans 65,536 pixels, 10,000 pictures took 1.4 s as a batch, and 3.3 s in the best way.
+- **The demo.** Its SVG parses, and its 40 stickers are on their sheets and at least 3 apart.
+
+The first review's three cases for the owner still stand, as the code hasn't changed.
