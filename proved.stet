@@ -41,8 +41,8 @@ pub fn best_is_as_named(packer: Packer<Int>, items: List<Int>) -> ProofOnly<Bool
   proof_only(identical(searched, named) and identical(best.unplaced, unplaced))
 }
 
-// No way ranks better than the best, and one that ties with it comes later. This is for a packing
-// whose items are their own shapes, which is what `outline` gives.
+// No way ranks better than the best, and one that ties with it comes later. This is for the
+// packing that the search tries its ways on, which is what `outline` gives.
 pub fn best_is_unbeaten(original: Packer<Shape>, items: List<Shape>, way: Way) -> ProofOnly<Bool> {
   claim result
 

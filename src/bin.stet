@@ -94,7 +94,7 @@ pub spec fn grew_to_hold<Item: Owned>(before: Bin<Item>, after: Bin<Item>, rect:
 pub spec fn is_mapped<Item: Owned, Other: Owned>(
   mapped: Bin<Other>,
   bin: Bin<Item>,
-  stand_in: fn(Item) -> Other,
+  stand_in: fn(Placement<Item>) -> Other,
 ) -> Bool {
   has_settings(mapped, bin.sizing, bin.padding)
     and mapped.size == bin.size
@@ -103,7 +103,7 @@ pub spec fn is_mapped<Item: Owned, Other: Owned>(
     and mapped.placements.size == bin.placements.size
     and every i, placed in bin.placements {
       twin = mapped.placements[i]
-      identical(twin.item, stand_in(placed.item))
+      identical(twin.item, stand_in(placed))
         and twin.rect == placed.rect
         and twin.is_turned == placed.is_turned
     }
@@ -159,14 +159,14 @@ pub fn empty<Item: Owned>(sizing: Sizing, padding: Distance) -> Bin<Item> {
 // Returns the same bin, with something else standing in for each item.
 pub fn map_items<Item: Owned, Other: Owned>(
   bin: Bin<Item>,
-  stand_in: pure fn(Item) -> Other,
+  stand_in: pure fn(Placement<Item>) -> Other,
 ) -> Bin<Other> {
   claim is_mapped(result, bin, stand_in)
 
   Bin {
     size: bin.size,
     placements: bin.placements.map(placed => Placement {
-      item: stand_in(placed.item),
+      item: stand_in(placed),
       rect: placed.rect,
       is_turned: placed.is_turned,
     }),
