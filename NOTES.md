@@ -18,8 +18,9 @@
 12. Naming "longer side, free" gives exactly a plain batch.
 13. Every swap hands back exactly one item: the old one if it was made, and the new one if it wasn't. A swap that isn't made changes nothing.
 14. A swap changes no rectangle, no bin's size and no other item. Later additions go exactly where they would have gone without it.
+15. A size function that may stop on some items doesn't keep my program from being released. If an item breaks that function's own check, the program stops there.
 
-Rules 1 to 8 hold for every call that adds items, and rules 1 to 7 for a swap too.
+Rules 1 to 8 hold for every call that adds items, and rules 1 to 7 for a swap too. They hold for every item that my size function gives a size.
 
 ## Other rules
 - All of a packer's bins have the same starting size and limit. Growth comes only from adding an item.
@@ -28,5 +29,6 @@ Rules 1 to 8 hold for every call that adds items, and rules 1 to 7 for a swap to
 - An item that's larger than a bin can be is reported as `:too_large`, even if the bins are also full.
 - A square item is never turned.
 - A hold gives way only when the item is refused. While another bin is allowed, an item that fits one as it's held opens it, even if it could have turned to fit an open bin.
+- A swap at a corner where there's no item doesn't ask for the new item's size, so it's refused even if that item has none.
 - A way applies to its own batch alone. The packer doesn't remember it.
 - An empty batch changes nothing, and its best way is "longer side, free".

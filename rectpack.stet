@@ -98,15 +98,19 @@ pub type Packer<Item: Owned> {
   }
   claim if @options.max_bins is some(most) { @bins.size <= most }
 
-  // Each item has exactly its own size, and is turned only if it may be.
+  // Each item has exactly its own size, and is turned only if it may be. `shape_of` may stop on
+  // some items, so claims ask whether it `returns`. A plain call would make a user's release prove
+  // that it never stops, unless the code has just made the same call.
   claim every bin in @bins {
     every placement in bin.placements {
-      suits(@shape_of(placement.item), placement.rect, placement.is_turned)
+      if @shape_of(placement.item) returns shape {
+        suits(shape, placement.rect, placement.is_turned)
+      }
     }
   }
 
 // Makes an empty packing. `shape_of` is a named function, and may be called more than once for an
-// item.
+// item. It may stop the program on an item that has no size.
 pub fn Packer.new(
   take shape_of: fn(Item) -> Shape,
   sizing: Sizing,
@@ -235,7 +239,9 @@ pub fn Packer.add_all(edit self, take items: List<Item>) -> List<Unplaced<Item>>
 
   claim nothing_moved(old @bins, @bins)
   claim every unplaced in result {
-    is_justified(unplaced.reason, @shape_of(unplaced.item), @bins, @sizing.limit, @options)
+    if @shape_of(unplaced.item) returns shape {
+      is_justified(unplaced.reason, shape, @bins, @sizing.limit, @options)
+    }
   }
 
   // It comes to the same as adding the items one at a time, largest first.
@@ -262,7 +268,9 @@ pub fn Packer.add_all_by(edit self, take items: List<Item>, way: Way) -> List<Un
 
   claim nothing_moved(old @bins, @bins)
   claim every unplaced in result {
-    is_justified(unplaced.reason, @shape_of(unplaced.item), @bins, @sizing.limit, @options)
+    if @shape_of(unplaced.item) returns shape {
+      is_justified(unplaced.reason, shape, @bins, @sizing.limit, @options)
+    }
   }
 
   claim if result.size == (old items).size { identical(@bins, old @bins) }
@@ -287,7 +295,9 @@ pub fn Packer.add_all_best(edit self, take items: List<Item>) -> Best<Item> uses
 
   claim nothing_moved(old @bins, @bins)
   claim every unplaced in result.unplaced {
-    is_justified(unplaced.reason, @shape_of(unplaced.item), @bins, @sizing.limit, @options)
+    if @shape_of(unplaced.item) returns shape {
+      is_justified(unplaced.reason, shape, @bins, @sizing.limit, @options)
+    }
   }
 
   claim if result.unplaced.size == (old items).size { identical(@bins, old @bins) }
@@ -318,10 +328,13 @@ pub fn Packer.swap(edit self, bin: Int, left: Int, top: Int, take item: Item) ->
   }
 
   // It's refused just when there's a reason, and for the first one.
-  spec reason = old reason_not_to_swap(@bins, bin, left, top, @shape_of(item))
-  claim (result is :swapped(_)) == (reason is none)
+  claim if @shape_of(old item) returns shape {
+    reason_not_to_swap(old @bins, bin, left, top, shape)
+      == if result is :refused(refused) { refused.reason } else { none }
+  }
+
   claim if result is :refused(refused) {
-    refused.reason == reason and identical(refused.item, old item) and identical(self, old self)
+    identical(refused.item, old item) and identical(self, old self)
   }
 
   claim @sizing == old @sizing and @options == old @options
@@ -360,7 +373,9 @@ internal fn Packer.offer_each(
 
   claim nothing_moved(old @bins, @bins)
   claim hold is not :free or every unplaced in result {
-    is_justified(unplaced.reason, @shape_of(unplaced.item), @bins, @sizing.limit, @options)
+    if @shape_of(unplaced.item) returns shape {
+      is_justified(unplaced.reason, shape, @bins, @sizing.limit, @options)
+    }
   }
 
   claim if result.size == (old items).size { identical(@bins, old @bins) }
@@ -369,7 +384,10 @@ internal fn Packer.offer_each(
 
   // This is why a second pass adds nothing to a free one.
   spec is_futile = hold is :free
-    and old (every item in items { must_refuse(@shape_of(item), @bins, @sizing.limit, @options) })
+    and old (every item in items {
+      if @shape_of(item) returns shape { must_refuse(shape, @bins, @sizing.limit, @options) }
+    })
+
   claim if is_futile {
     identical(self, old self)
       and result.size == (old items).size
@@ -386,7 +404,9 @@ internal fn Packer.offer_each(
     }
 
     invariant hold is not :free or every unplaced in left_over {
-      is_justified(unplaced.reason, @shape_of(unplaced.item), @bins, @sizing.limit, @options)
+      if @shape_of(unplaced.item) returns shape {
+        is_justified(unplaced.reason, shape, @bins, @sizing.limit, @options)
+      }
     }
 
     invariant if is_futile {

@@ -21,9 +21,13 @@ pub type Hold =
 pub data Way { order: Order, hold: Hold }
 
 internal fn Packer.sort_batch(self, edit items: List<Item>, order: Order) {
+  claim is_permutation(items, old items)
+
   // The largest come first, and those that tie keep their order.
-  claim items.sorted((a, b) => is_larger(@shape_of(a), @shape_of(b), order))
-  claim keeps_ties(items, old items, (a, b) => is_larger(@shape_of(a), @shape_of(b), order))
+  claim if every item in old items { @shape_of(item) returns _ } {
+    items.sorted((a, b) => is_larger(@shape_of(a), @shape_of(b), order))
+      and keeps_ties(items, old items, (a, b) => is_larger(@shape_of(a), @shape_of(b), order))
+  }
 
   // Each order has its own sort, so that the others don't pay for the wide key that an area needs.
   match order {
@@ -39,7 +43,12 @@ fn by_longer_side(shape: Shape) -> (Int, Int) {
   (~max(shape.width, shape.height), ~min(shape.width, shape.height))
 }
 
-fn by_area(shape: Shape) -> i128 { -(i128(max(shape.width, 0)) * max(shape.height, 0)) }
+fn by_area(shape: Shape) -> i128 {
+  claim result == -area_of(shape)
+
+  -(i128(max(shape.width, 0)) * max(shape.height, 0))
+}
+
 fn by_height(shape: Shape) -> (Int, Int) { (~shape.height, ~shape.width) }
 fn by_width(shape: Shape) -> (Int, Int) { (~shape.width, ~shape.height) }
 
