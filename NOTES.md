@@ -1,7 +1,7 @@
 # Notes
 
 ## Open questions about the spec
-- What should a swap do if the old item lies turned, and the new one is the same size but may not turn? The ticket says that the new item "lies as it did", and lists no refusal for this, but rule 4 forbids the turn. For now rule 4 wins: the new item comes back with a third reason, `:may_not_turn`, which is checked after the ticket's two. In the ticket's atlas, that's a 50 by 12 item that may not turn, at 42,0.
+None.
 
 ## Rules that must always hold
 1. No two items in a bin overlap, or are closer than the padding.

@@ -142,3 +142,14 @@ test "a small saving of area counts, however large the other bins are" {
   expect best.way == Way { order: :area, hold: :free }
   expect layout(packer)[count] == "5 by 3: C at 0,0; B at 0,2; A at 4,0"
 }
+
+test "when the bins run out, adding small items first can leave out fewer than the best way" {
+  var searched = sheets(10, 10, Options { max_bins: 1 })
+  var batch = List.filled_by(100, _ => card("small", 1, 1))
+  batch.push(card("large", 10, 10))
+  expect refusals(searched.add_all_best(batch).unplaced) == List.filled(100, "small no_room")
+
+  var by_hand = sheets(10, 10, Options { max_bins: 1 })
+  expect by_hand.add_all(List.filled_by(100, _ => card("small", 1, 1))).is_empty()
+  expect refusals(by_hand.add_all([card("large", 10, 10)])) == ["large no_room"]
+}
