@@ -2,6 +2,7 @@
 
 import random
 import rectpack { Extent, Options, Packer, Shape, Sizing }
+import ./cards
 import ./ways
 
 fn own_shape(shape: Shape) -> Shape { shape }
@@ -73,4 +74,6 @@ fn main() {
     measure("sprites in one exact atlas", sprites, rectpack.growing(small, huge, :exact))
     measure("sprites on a roll", sprites, roll)
   }
+
+  cards.measure_all()
 }
