@@ -58,6 +58,7 @@ pub fn best_is_unbeaten(original: Packer<Shape>, items: List<Shape>, way: Way) -
 
   prove identical(packer.outline().bins, packer.bins)
   prove identical(packer.outline(), packer)
+  prove identical(items.map(item => packer.shape_of(item)), items)
   prove try_way(packer, items, way).area.value() == ranking(named, unplaced).2
   prove try_way(packer, items, best.way) returns _
   prove try_way(packer, items, best.way).area.value() == ranking(searched, best.unplaced).2
