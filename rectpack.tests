@@ -1,11 +1,12 @@
+// Worked examples of adding items, and of the orders. An item here is just its own shape.
+
 fn extent(width: Length, height: Length) -> Extent { Extent { width, height } }
 fn shape(width: Int, height: Int) -> Shape { Shape { width, height } }
-fn turnable(width: Int, height: Int) -> Shape { Shape { width, height, may_turn: true } }
+fn turnable_shape(width: Int, height: Int) -> Shape { Shape { width, height, may_turn: true } }
 
-// In these tests, an item is just its own shape.
 fn own_shape(item: Shape) -> Shape { item }
 
-fn sheets(width: Length, height: Length, options: Options = Options {}) -> Packer<Shape> {
+fn fixed_packer(width: Length, height: Length, options: Options = Options {}) -> Packer<Shape> {
   Packer<Shape>.new(own_shape, fixed(width, height), options)
 }
 
@@ -21,27 +22,27 @@ fn offer(edit packer: Packer<Shape>, item: Shape) -> Text {
 }
 
 test "four quarters fill a bin, and a fifth opens another" {
-  var packer = sheets(10, 10)
+  var packer = fixed_packer(10, 10)
   expect packer.bins.is_empty()
   spots = List.filled_by(5, _ => offer(edit packer, shape(5, 5)))
   expect spots == ["bin 0 at 0,0", "bin 0 at 5,0", "bin 0 at 0,5", "bin 0 at 5,5", "bin 1 at 0,0"]
 }
 
 test "padding goes between items, and not at the edges" {
-  var packer = sheets(10, 4, Options { padding: 2, max_bins: 1 })
+  var packer = fixed_packer(10, 4, Options { padding: 2, max_bins: 1 })
   expect offer(edit packer, shape(4, 4)) == "bin 0 at 0,0"
   expect offer(edit packer, shape(5, 4)) == "no_room"
   expect offer(edit packer, shape(4, 4)) == "bin 0 at 6,0"
 }
 
 test "an item takes the space that fits it most closely" {
-  var packer = sheets(10, 10)
+  var packer = fixed_packer(10, 10)
   expect offer(edit packer, shape(4, 7)) == "bin 0 at 0,0"
   expect offer(edit packer, shape(3, 3)) == "bin 0 at 0,7"
 }
 
 test "of two equally close fits, the one with less to spare on its other side wins" {
-  var packer = sheets(10, 10)
+  var packer = fixed_packer(10, 10)
   expect offer(edit packer, shape(4, 7)) == "bin 0 at 0,0"
 
   // It would leave 1 and 8 to spare on the right, or 1 and 5 below.
@@ -50,20 +51,21 @@ test "of two equally close fits, the one with less to spare on its other side wi
 
 test "in a tie, upright comes before topmost and leftmost" {
   // The spaces to the right of the square and below it are mirror images.
-  var packer = sheets(10, 10)
+  var packer = fixed_packer(10, 10)
   expect offer(edit packer, shape(6, 6)) == "bin 0 at 0,0"
-  (item, spot) = each((turnable(5, 3), "bin 0 at 0,6"), (turnable(3, 5), "bin 0 at 6,0"))
+  (item, spot) =
+    each((turnable_shape(5, 3), "bin 0 at 0,6"), (turnable_shape(3, 5), "bin 0 at 6,0"))
   expect offer(edit packer, item) == spot
 }
 
 test "in a tie, topmost comes before leftmost" {
-  var packer = sheets(10, 10)
+  var packer = fixed_packer(10, 10)
   expect offer(edit packer, shape(6, 6)) == "bin 0 at 0,0"
   expect offer(edit packer, shape(3, 3)) == "bin 0 at 6,0"
 }
 
 test "the last tie goes to the leftmost" {
-  var packer = sheets(8, 8)
+  var packer = fixed_packer(8, 8)
   expect offer(edit packer, shape(3, 6)) == "bin 0 at 0,0"
   expect offer(edit packer, shape(5, 2)) == "bin 0 at 0,6"
 
@@ -72,14 +74,14 @@ test "the last tie goes to the leftmost" {
 }
 
 test "a later item goes back to a gap in an earlier bin" {
-  var packer = sheets(10, 10)
+  var packer = fixed_packer(10, 10)
   expect offer(edit packer, shape(10, 8)) == "bin 0 at 0,0"
   expect offer(edit packer, shape(10, 8)) == "bin 1 at 0,0"
   expect offer(edit packer, shape(3, 2)) == "bin 0 at 0,8"
 }
 
 test "an item that can't be placed is handed back, and opens no bin" {
-  var packer = sheets(10, 10)
+  var packer = fixed_packer(10, 10)
   (item, reason) = each(
     (shape(11, 1), Reason.too_large),
     (shape(1, Int.max_value()), Reason.too_large),
@@ -91,43 +93,44 @@ test "an item that can't be placed is handed back, and opens no bin" {
 }
 
 test "with no bins allowed, nothing is placed" {
-  var packer = sheets(10, 10, Options { max_bins: 0 })
+  var packer = fixed_packer(10, 10, Options { max_bins: 0 })
   expect offer(edit packer, shape(1, 1)) == "no_room"
 }
 
 test "the largest sizes and padding don't overflow" {
   most = Int.max_value()
-  var packer = sheets(most, most, Options { padding: most - 2, max_bins: 1 })
+  var packer = fixed_packer(most, most, Options { padding: most - 2, max_bins: 1 })
   expect offer(edit packer, shape(1, most)) == "bin 0 at 0,0"
   expect offer(edit packer, shape(1, most)) == "bin 0 at {most - 1},0"
   expect offer(edit packer, shape(1, 1)) == "no_room"
 }
 
 test "only an item that may turn is turned to fit" {
-  var packer = sheets(10, 4)
+  var packer = fixed_packer(10, 4)
   expect offer(edit packer, shape(3, 8)) == "too_large"
-  expect offer(edit packer, turnable(3, 8)) == "bin 0 at 0,0, turned"
+  expect offer(edit packer, turnable_shape(3, 8)) == "bin 0 at 0,0, turned"
   rect = Rect { left: 0, top: 0, right: 8, bottom: 3 }
-  expect packer.bins[0].placements == [Placement { item: turnable(3, 8), rect, is_turned: true }]
+  expect packer.bins[0].placements
+    == [Placement { item: turnable_shape(3, 8), rect, is_turned: true }]
 }
 
 test "an item is turned for a closer fit, but stays upright in a tie" {
-  var wide = sheets(10, 6), square = sheets(10, 10)
-  expect offer(edit wide, turnable(6, 2)) == "bin 0 at 0,0, turned"
-  expect offer(edit square, turnable(6, 2)) == "bin 0 at 0,0"
-  expect offer(edit square, turnable(3, 3)) == "bin 0 at 6,0"
+  var wide = fixed_packer(10, 6), square = fixed_packer(10, 10)
+  expect offer(edit wide, turnable_shape(6, 2)) == "bin 0 at 0,0, turned"
+  expect offer(edit square, turnable_shape(6, 2)) == "bin 0 at 0,0"
+  expect offer(edit square, turnable_shape(3, 3)) == "bin 0 at 6,0"
 }
 
 test "a batch is packed largest first, which can fit what single additions don't" {
   items: List<Shape> = [shape(2, 4), shape(3, 4), shape(7, 4), shape(8, 4)]
-  var singly = sheets(10, 4), together = sheets(10, 4)
+  var singly = fixed_packer(10, 4), together = fixed_packer(10, 4)
   for item in items { _ = singly.add(item) }
   expect together.add_all(items).is_empty()
   expect singly.bins.size == 3 and together.bins.size == 2
 }
 
 test "a batch goes by the longer side and then the shorter, whichever way up they are" {
-  var packer = sheets(20, 20)
+  var packer = fixed_packer(20, 20)
   items: List<Shape> = [shape(3, 3), shape(4, 1), shape(2, 4), shape(4, 2), shape(1, 5)]
   expect packer.add_all(items).is_empty()
   expect packer.bins[0].placements.map(placement => placement.item)
@@ -135,7 +138,7 @@ test "a batch goes by the longer side and then the shorter, whichever way up the
 }
 
 test "a batch places what it can, and hands back all the rest" {
-  var packer = sheets(10, 10, Options { max_bins: 1 })
+  var packer = fixed_packer(10, 10, Options { max_bins: 1 })
   lowest = shape(Int.min_value(), Int.min_value())
   expect packer.add_all([lowest, shape(2, 2), shape(7, 7), shape(12, 1), shape(8, 8)]) == [
     Unplaced { item: shape(12, 1), reason: :too_large },
@@ -192,7 +195,7 @@ test "if a bin has to grow, the spare is measured after it has" {
   var packer = Packer<Shape>.new(own_shape, growing(extent(4, 4), extent(8, 8)))
 
   // Either way up leaves 1 and 3 to spare in the doubled bin, so the item stays upright.
-  expect offer(edit packer, turnable(3, 5)) == "bin 0 at 0,0"
+  expect offer(edit packer, turnable_shape(3, 5)) == "bin 0 at 0,0"
   expect packer.bins[0].size == extent(4, 8)
 }
 
@@ -210,7 +213,7 @@ test "an endless roll grows by just what's needed" {
   var packer = Packer<Shape>.new(own_shape, roll, Options { padding: 1 })
   expect offer(edit packer, shape(6, 3)) == "bin 0 at 0,0"
   expect offer(edit packer, shape(3, 2)) == "bin 0 at 7,0"
-  expect offer(edit packer, turnable(2, 9)) == "bin 0 at 0,4, turned"
+  expect offer(edit packer, turnable_shape(2, 9)) == "bin 0 at 0,4, turned"
   expect packer.bins[0].size == extent(10, 6)
 }
 
@@ -226,12 +229,13 @@ test "a bin doesn't grow for an item that's refused" {
 expect "{Reason.too_large}" == "it's larger than a bin can be"
 
 fn sorted_by_order(take items: List<Shape>, order: Order) -> List<Shape> {
-  sheets(1, 1).sort_batch(edit items, order)
+  fixed_packer(1, 1).sort_batch(edit items, order)
   items
 }
 
 test "each order goes largest first, and items that tie keep their order" {
-  (a, b, c, d, e) = (shape(2, 6), turnable(4, 3), shape(6, 2), shape(1, 7), turnable(4, 6))
+  (a, b, c, d, e) =
+    (shape(2, 6), turnable_shape(4, 3), shape(6, 2), shape(1, 7), turnable_shape(4, 6))
   items: List<Shape> = [a, b, c, d, e]
   expect sorted_by_order(items, :longer_side) == [d, e, a, c, b]
   expect sorted_by_order(items, :area) == [e, a, b, c, d]

@@ -1,14 +1,13 @@
 // Worked examples of swapping a placed item for another.
 
 import rectpack { Extent, Options, Packer }
-import ./cards { Card, card, layout, shape_of, sheets, turnable }
+import ./helpers/cards { Card, atlas, card, layout, sheets, turnable_card }
 
 const as_packed = "64 by 64: A at 0,0; B at 42,0 turned; C at 56,0"
 
-fn atlas() -> Packer<Card> {
-  sizing = rectpack.growing(Extent { width: 32, height: 32 }, Extent { width: 256, height: 256 })
-  var packer = Packer<Card>.new(shape_of, sizing, Options { padding: 2, max_bins: 1 })
-  _ = packer.add_all([card("A", 40, 60), turnable("B", 50, 12)])
+fn packed_atlas() -> Packer<Card> {
+  var packer = atlas()
+  _ = packer.add_all([card("A", 40, 60), turnable_card("B", 50, 12)])
   _ = packer.add(card("C", 8, 8))
   expect layout(packer) == [as_packed]
   packer
@@ -23,21 +22,21 @@ fn swap_in(edit packer: Packer<Card>, bin: Int, left: Int, top: Int, take item: 
 }
 
 test "the new item takes the old one's rectangle, and its place in the list" {
-  var packer = atlas()
+  var packer = packed_atlas()
   expect swap_in(edit packer, 0, 0, 0, card("D", 40, 60)) == "A swapped out"
   expect layout(packer) == ["64 by 64: D at 0,0; B at 42,0 turned; C at 56,0"]
 }
 
 test "the new item lies as the old one did" {
-  var packer = atlas()
-  expect swap_in(edit packer, 0, 42, 0, turnable("E", 50, 12)) == "B swapped out"
+  var packer = packed_atlas()
+  expect swap_in(edit packer, 0, 42, 0, turnable_card("E", 50, 12)) == "B swapped out"
   expect layout(packer) == ["64 by 64: A at 0,0; E at 42,0 turned; C at 56,0"]
   expect packer.bins[0].placements[1].rect.extent() == Extent { width: 12, height: 50 }
 }
 
 test "an item of a different size comes back, however it could lie" {
-  var packer = atlas()
-  expect swap_in(edit packer, 0, 42, 0, turnable("F", 12, 50)) == "F different_size"
+  var packer = packed_atlas()
+  expect swap_in(edit packer, 0, 42, 0, turnable_card("F", 12, 50)) == "F different_size"
   expect swap_in(edit packer, 0, 56, 0, card("narrow", 7, 8)) == "narrow different_size"
   expect swap_in(edit packer, 0, 56, 0, card("empty", 0, 8)) == "empty different_size"
   expect swap_in(edit packer, 0, 56, 0, card("tall", 8, 9)) == "tall different_size"
@@ -45,7 +44,7 @@ test "an item of a different size comes back, however it could lie" {
 }
 
 test "a swap needs an item's exact corner, and checks that before the size" {
-  var packer = atlas()
+  var packer = packed_atlas()
   expect swap_in(edit packer, 0, 57, 0, card("X", 8, 8)) == "X no_such_item"
   expect swap_in(edit packer, 1, 56, 0, card("X", 8, 8)) == "X no_such_item"
   expect swap_in(edit packer, 0, 57, 0, card("X", 7, 8)) == "X no_such_item"
@@ -54,7 +53,7 @@ test "a swap needs an item's exact corner, and checks that before the size" {
 }
 
 test "a negative or huge number names no item" {
-  var packer = atlas()
+  var packer = packed_atlas()
   far = each(Int.min_value(), -1, Int.max_value())
   expect swap_in(edit packer, far, 0, 0, card("D", 40, 60)) == "D no_such_item"
   expect swap_in(edit packer, 0, far, 0, card("D", 40, 60)) == "D no_such_item"
@@ -63,9 +62,9 @@ test "a negative or huge number names no item" {
 }
 
 test "a later addition goes where it would have without the swaps" {
-  var packer = atlas(), untouched = atlas()
+  var packer = packed_atlas(), untouched = packed_atlas()
   expect swap_in(edit packer, 0, 0, 0, card("D", 40, 60)) == "A swapped out"
-  expect swap_in(edit packer, 0, 42, 0, turnable("E", 50, 12)) == "B swapped out"
+  expect swap_in(edit packer, 0, 42, 0, turnable_card("E", 50, 12)) == "B swapped out"
   _ = packer.add(card("G", 20, 20))
   _ = untouched.add(card("G", 20, 20))
   expect layout(packer) == ["64 by 128: D at 0,0; E at 42,0 turned; C at 56,0; G at 42,52"]
@@ -91,15 +90,15 @@ test "a swap opens no bin, and works when every bin is full" {
 }
 
 test "an item that may not turn can't replace one that lies turned" {
-  var packer = atlas()
+  var packer = packed_atlas()
   expect swap_in(edit packer, 0, 42, 0, card("X", 50, 12)) == "X may_not_turn"
   expect swap_in(edit packer, 0, 42, 0, card("X", 12, 50)) == "X different_size"
   expect layout(packer) == [as_packed]
 }
 
 test "whether an item may turn doesn't matter if the old one lies upright" {
-  var packer = atlas()
-  expect swap_in(edit packer, 0, 0, 0, turnable("D", 40, 60)) == "A swapped out"
+  var packer = packed_atlas()
+  expect swap_in(edit packer, 0, 0, 0, turnable_card("D", 40, 60)) == "A swapped out"
   expect swap_in(edit packer, 0, 0, 0, card("A", 40, 60)) == "D swapped out"
   expect layout(packer) == [as_packed]
 }

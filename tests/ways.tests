@@ -1,7 +1,7 @@
 // Worked examples of a batch in a named way, and in the best way.
 
 import rectpack { Extent, Hold, Options, Packer, Unplaced, Way }
-import ./cards { Card, card, layout, shape_of, sheets, turnable }
+import ./helpers/cards { Card, atlas, card, layout, shape_of, sheets, turnable_card }
 
 fn refusals(unplaced: [Unplaced<Card>]) -> List<Text> {
   unplaced.map(left => "{left.item.name} {left.reason.name}")
@@ -11,9 +11,9 @@ test "a hold turns just the items that may turn and lie the other way" {
   (hold, expected) = each((Hold.upright, ""), (Hold.landscape, "A"), (Hold.portrait, "B"))
   var packer = sheets(20, 20)
   items: List<Card> = [
-    turnable("A", 2, 5),
-    turnable("B", 5, 2),
-    turnable("C", 3, 3),
+    turnable_card("A", 2, 5),
+    turnable_card("B", 5, 2),
+    turnable_card("C", 3, 3),
     card("D", 2, 5),
     card("E", 5, 2),
   ]
@@ -26,18 +26,18 @@ test "a hold turns just the items that may turn and lie the other way" {
 test "the order goes by an item's own sides, and not by how it's held" {
   var packer = sheets(6, 6)
   way = Way { order: :height, hold: :landscape }
-  expect packer.add_all_by([turnable("A", 6, 3), turnable("B", 1, 6)], way).is_empty()
+  expect packer.add_all_by([turnable_card("A", 6, 3), turnable_card("B", 1, 6)], way).is_empty()
   expect layout(packer) == ["6 by 6: B at 0,0 turned; A at 0,1"]
 }
 
 test "refused items are offered again, free to turn, and get their true reasons" {
   var packer = sheets(10, 4, Options { max_bins: 1 })
   items: List<Card> = [
-    turnable("A", 3, 8),
+    turnable_card("A", 3, 8),
     card("B", 2, 4),
-    turnable("C", 11, 1),
-    turnable("D", 0, 5),
-    turnable("E", 3, 7),
+    turnable_card("C", 11, 1),
+    turnable_card("D", 0, 5),
+    turnable_card("E", 3, 7),
   ]
 
   unplaced = packer.add_all_by(items, Way { order: :longer_side, hold: :upright })
@@ -48,8 +48,8 @@ test "refused items are offered again, free to turn, and get their true reasons"
 test "a held item opens a new bin before it turns, but a later addition isn't held" {
   var packer = sheets(10, 10)
   way = Way { order: :area, hold: :upright }
-  expect packer.add_all_by([card("A", 10, 8), turnable("B", 2, 9)], way).is_empty()
-  _ = packer.add(turnable("C", 2, 9))
+  expect packer.add_all_by([card("A", 10, 8), turnable_card("B", 2, 9)], way).is_empty()
+  _ = packer.add(turnable_card("C", 2, 9))
   expect layout(packer) == ["10 by 10: A at 0,0; C at 0,8 turned", "10 by 10: B at 0,0"]
 }
 
@@ -59,7 +59,7 @@ fn roll(width: Int) -> Packer<Card> {
 }
 
 fn four_cards(width: Int, height: Int) -> List<Card> {
-  ["A", "B", "C", "D"].map(name => turnable(name, width, height))
+  ["A", "B", "C", "D"].map(name => turnable_card(name, width, height))
 }
 
 test "the best way keeps four cards upright on one sheet" {
@@ -111,16 +111,20 @@ fn sheet_in_use() -> Packer<Card> {
 
 test "the best way works around what's already placed" {
   var plain = sheet_in_use(), packer = sheet_in_use()
-  expect refusals(plain.add_all([turnable("A", 7, 2), turnable("B", 6, 5)])) == ["B no_room"]
-  best = packer.add_all_best([turnable("A", 7, 2), turnable("B", 6, 5)])
+  expect refusals(plain.add_all([turnable_card("A", 7, 2), turnable_card("B", 6, 5)]))
+    == ["B no_room"]
+  best = packer.add_all_best([turnable_card("A", 7, 2), turnable_card("B", 6, 5)])
   expect best.way == Way { order: :area, hold: :free } and best.unplaced.is_empty()
   expect layout(packer) == ["10 by 10: old at 0,0; B at 0,5; A at 7,0 turned"]
 }
 
 test "a plain batch wins if no way beats it, or if there's nothing to add" {
-  sizing = rectpack.growing(Extent { width: 32, height: 32 }, Extent { width: 256, height: 256 })
-  var packer = Packer<Card>.new(shape_of, sizing, Options { padding: 2, max_bins: 1 })
-  best = packer.add_all_best([card("A", 40, 60), turnable("B", 50, 12), turnable("C", 800, 600)])
+  var packer = atlas()
+  best = packer.add_all_best([
+    card("A", 40, 60),
+    turnable_card("B", 50, 12),
+    turnable_card("C", 800, 600),
+  ])
   expect best.way == Way { order: :longer_side, hold: :free }
   expect refusals(best.unplaced) == ["C too_large"]
   expect layout(packer) == ["64 by 64: A at 0,0; B at 42,0 turned"]

@@ -1,6 +1,6 @@
-// The items that the worked examples use.
+// The named items, and the packers, that the worked examples of ways and swaps share.
 
-import rectpack { Options, Packer, Shape }
+import rectpack { Extent, Options, Packer, Shape }
 
 // These can't be copied, so each test also shows that its calls don't need to copy an item.
 pub unique type Card { pub name: Text, shape: Shape }
@@ -11,12 +11,18 @@ pub fn card(name: Str, width: Int, height: Int) -> Card {
   Card { name, shape: Shape { width, height } }
 }
 
-pub fn turnable(name: Str, width: Int, height: Int) -> Card {
+pub fn turnable_card(name: Str, width: Int, height: Int) -> Card {
   Card { name, shape: Shape { width, height, may_turn: true } }
 }
 
 pub fn sheets(width: Int, height: Int, options: Options = Options {}) -> Packer<Card> {
   Packer<Card>.new(shape_of, rectpack.fixed(width, height), options)
+}
+
+// The empty atlas of README.md's first example.
+pub fn atlas() -> Packer<Card> {
+  sizing = rectpack.growing(Extent { width: 32, height: 32 }, Extent { width: 256, height: 256 })
+  Packer<Card>.new(shape_of, sizing, Options { padding: 2, max_bins: 1 })
 }
 
 // Describes each bin in a line.
