@@ -92,6 +92,14 @@ test "an item that can't be placed is handed back, and opens no bin" {
   expect packer.bins.is_empty()
 }
 
+test "each reason is the true one when the bins are full" {
+  var packer = fixed_packer(10, 10, Options { max_bins: 1 })
+  expect offer(edit packer, shape(10, 10)) == "bin 0 at 0,0"
+  expect offer(edit packer, shape(0, 50)) == "no_area"
+  expect offer(edit packer, turnable_shape(11, 1)) == "too_large"
+  expect offer(edit packer, shape(1, 1)) == "no_room"
+}
+
 test "with no bins allowed, nothing is placed" {
   var packer = fixed_packer(10, 10, Options { max_bins: 0 })
   expect offer(edit packer, shape(1, 1)) == "no_room"
@@ -146,6 +154,20 @@ test "a batch places what it can, and hands back all the rest" {
     Unplaced { item: lowest, reason: :no_area },
   ]
   expect packer.bins[0].placements.map(placement => placement.item) == [shape(8, 8), shape(2, 2)]
+}
+
+test "a batch that's tried on a copy leaves the packer alone" {
+  var packer = fixed_packer(10, 10, Options { max_bins: 1 })
+  expect offer(edit packer, shape(4, 4)) == "bin 0 at 0,0"
+
+  var trial = copy packer
+  expect trial.add_all([shape(6, 6), shape(8, 8)])
+    == [Unplaced { item: shape(8, 8), reason: :no_room }]
+  expect trial.bins[0].placements.map(placed => (placed.item, placed.rect.left, placed.rect.top))
+    == [(shape(4, 4), 0, 0), (shape(6, 6), 4, 0)]
+
+  expect packer.bins.map(bin => bin.placements.map(placed => placed.item)) == [[shape(4, 4)]]
+  expect offer(edit packer, shape(6, 10)) == "bin 0 at 4,0"
 }
 
 test "items of one size keep their order in a batch" {
@@ -226,6 +248,7 @@ test "a bin doesn't grow for an item that's refused" {
   expect packer.bins == before and before[0].size == extent(4, 4)
 }
 
+expect "{Reason.no_area}" == "its width or height is less than 1"
 expect "{Reason.too_large}" == "it's larger than a bin can be"
 
 fn sorted_by_order(take items: List<Shape>, order: Order) -> List<Shape> {

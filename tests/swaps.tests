@@ -1,7 +1,9 @@
 // Worked examples of swapping a placed item for another.
 
-import rectpack { Extent, Options, Packer }
-import ./helpers/cards { Card, atlas, card, layout, sheets, turnable_card }
+import rectpack { Extent, Options, Packer, Shape, SwapReason }
+import sim
+import tasks
+import ./helpers/cards { Card, atlas, card, layout, shape_of, sheets, turnable_card }
 
 const as_packed = "64 by 64: A at 0,0; B at 42,0 turned; C at 56,0"
 
@@ -101,4 +103,28 @@ test "whether an item may turn doesn't matter if the old one lies upright" {
   expect swap_in(edit packer, 0, 0, 0, turnable_card("D", 40, 60)) == "A swapped out"
   expect swap_in(edit packer, 0, 0, 0, card("A", 40, 60)) == "D swapped out"
   expect layout(packer) == [as_packed]
+}
+
+fn checked_shape(item: Card) -> Shape {
+  require shape_of(item).width > 0, shape_of(item).height > 0
+
+  shape_of(item)
+}
+
+// Offers an item that breaks the size function's check.
+fn swap_in_sizeless(left: Int, top: Int) -> Text {
+  var packer = Packer<Card>.new(checked_shape, rectpack.fixed(10, 10))
+  _ = packer.add(card("A", 4, 4))
+  swap_in(edit packer, 0, left, top, card("X", 0, 4))
+}
+
+test "a swap at an empty corner doesn't ask for the new item's size" {
+  expect swap_in_sizeless(5, 5) == "X no_such_item"
+  expect "{SwapReason.no_such_item}" == "no item has its top left corner there"
+}
+
+test "a swap at an item's corner stops at the size function's check" {
+  sim.allow_panics(1)
+  outcome = tasks.isolated(() => swap_in_sizeless(0, 0)) catch stop { "{stop}" }
+  expect outcome == "the work panicked"
 }

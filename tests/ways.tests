@@ -53,10 +53,25 @@ test "a held item opens a new bin before it turns, but a later addition isn't he
   expect layout(packer) == ["10 by 10: A at 0,0; C at 0,8 turned", "10 by 10: B at 0,0"]
 }
 
-fn roll(width: Int) -> Packer<Card> {
-  (start, limit) = (Extent { width, height: 1 }, Extent { width, height: Int.max_value() })
-  Packer<Card>.new(shape_of, rectpack.growing(start, limit, :exact))
+fn exact_bins(start: (Int, Int), limit: (Int, Int), options: Options = Options {}) -> Packer<Card> {
+  sizing = rectpack.growing(
+    Extent { width: start.0, height: start.1 },
+    Extent { width: limit.0, height: limit.1 },
+    :exact,
+  )
+  Packer<Card>.new(shape_of, sizing, options)
 }
+
+test "a held item grows its bin, though it would fit if turned" {
+  var held = exact_bins((10, 4), (10, 20)), plain = exact_bins((10, 4), (10, 20))
+  way = Way { order: :longer_side, hold: :upright }
+  expect held.add_all_by([turnable_card("A", 3, 8)], way).is_empty()
+  expect layout(held) == ["10 by 8: A at 0,0"]
+  expect plain.add_all([turnable_card("A", 3, 8)]).is_empty()
+  expect layout(plain) == ["10 by 4: A at 0,0 turned"]
+}
+
+fn roll(width: Int) -> Packer<Card> { exact_bins((width, 1), (width, Int.max_value())) }
 
 fn four_cards(width: Int, height: Int) -> List<Card> {
   ["A", "B", "C", "D"].map(name => turnable_card(name, width, height))
@@ -78,6 +93,51 @@ test "the best way turns all four cards, and naming it repeats the job" {
     == ["210 by 297: A at 0,0 turned; B at 105,0 turned; C at 0,148 turned; D at 105,148 turned"]
   expect again.add_all_by(four_cards(148, 105), best.way).is_empty()
   expect layout(again) == layout(packer)
+}
+
+test "the landscape hold can win" {
+  var packer = sheets(297, 210)
+  best = packer.add_all_best(four_cards(105, 148))
+  expect best.way == Way { order: :longer_side, hold: :landscape } and best.unplaced.is_empty()
+  expect layout(packer)
+    == ["297 by 210: A at 0,0 turned; B at 0,105 turned; C at 148,0 turned; D at 148,105 turned"]
+}
+
+// Names some sizes A, B, C and so on. None may turn.
+fn lettered(sizes: [(Int, Int)]) -> List<Card> {
+  List.filled_by(sizes.size, i => card("ABCD"[i..i + 1], sizes[i].0, sizes[i].1))
+}
+
+test "the width order can win" {
+  sizes = [(3, 3), (1, 3), (3, 1), (4, 3)]
+  var plain = sheets(6, 6), packer = sheets(6, 6)
+  expect plain.add_all(lettered(sizes)).is_empty() and plain.bins.size == 2
+  best = packer.add_all_best(lettered(sizes))
+  expect best.way == Way { order: :width, hold: :free } and best.unplaced.is_empty()
+  expect layout(packer) == ["6 by 6: D at 0,0; A at 0,3; C at 3,3; B at 4,0"]
+}
+
+test "fewer bins beat less area" {
+  sizes = [(6, 1), (4, 3), (3, 4), (4, 3)]
+  var plain = exact_bins((1, 1), (6, 6)), packer = exact_bins((1, 1), (6, 6))
+  expect plain.add_all(lettered(sizes)).is_empty()
+  expect plain.bins.map(bin => (bin.size.width, bin.size.height)) == [(6, 4), (3, 4), (4, 3)]
+
+  // That's an area of 48, and this is 54.
+  best = packer.add_all_best(lettered(sizes))
+  expect best.way == Way { order: :area, hold: :free } and best.unplaced.is_empty()
+  expect layout(packer) == ["4 by 6: B at 0,0; D at 0,3", "6 by 5: C at 0,0; A at 0,4"]
+}
+
+test "fewer left out beats less area" {
+  (sizes, one_bin) = ([(4, 2), (3, 5), (4, 3)], Options { max_bins: 1 })
+  var plain = exact_bins((1, 1), (6, 6), one_bin), packer = exact_bins((1, 1), (6, 6), one_bin)
+  expect refusals(plain.add_all(lettered(sizes))) == ["C no_room", "A no_room"]
+  expect layout(plain) == ["3 by 5: B at 0,0"]
+  best = packer.add_all_best(lettered(sizes))
+  expect best.way == Way { order: :width, hold: :free }
+  expect refusals(best.unplaced) == ["B no_room"]
+  expect layout(packer) == ["4 by 5: C at 0,0; A at 0,3"]
 }
 
 test "going by height can shorten a roll" {
@@ -137,8 +197,7 @@ test "a plain batch wins if no way beats it, or if there's nothing to add" {
 // Three of the largest bins have more area than an i128 holds, and five more than 128 bits do.
 test "a small saving of area counts, however large the other bins are" {
   (most, count) = (Int.max_value(), each(0..=9))
-  (dot, largest) = (Extent { width: 1, height: 1 }, Extent { width: most, height: most })
-  var packer = Packer<Card>.new(shape_of, rectpack.growing(dot, largest, :exact))
+  var packer = exact_bins((1, 1), (most, most))
   for _ in 0..count { _ = packer.add(card("full", most, most)) }
 
   // A plain batch leaves its bin 4 by 4, which is larger by just 1.
