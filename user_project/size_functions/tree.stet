@@ -1,6 +1,8 @@
 // It calls itself.
 
-type Item = picture(Int) | framed(Item)
+import local/rectpack { Packer, Shape, Sizing }
+
+pub type Item = picture(Int) | framed(Item)
 
 fn shape_of(item: Item, block: Int) -> Shape {
   match item {
@@ -12,5 +14,5 @@ fn shape_of(item: Item, block: Int) -> Shape {
   }
 }
 
-fn new_packer() -> Packer<Item> { Packer<Item>.new(shape_of(_, 2), page()) }
-fn square(side: Int) -> Item { :framed(:picture(side - 2)) }
+pub fn new_packer(page: Sizing) -> Packer<Item> { Packer<Item>.new(shape_of(_, 2), page) }
+pub fn square(side: Int) -> Item { :framed(:picture(side - 2)) }

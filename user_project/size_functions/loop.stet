@@ -1,6 +1,8 @@
 // It has a loop, and divides by a side.
 
-data Item { side: Int }
+import local/rectpack { Packer, Shape, Sizing }
+
+pub data Item { side: Int }
 
 fn shape_of(item: Item, block: Int) -> Shape {
   var side = 0
@@ -8,5 +10,5 @@ fn shape_of(item: Item, block: Int) -> Shape {
   Shape { width: side, height: side * side / side }
 }
 
-fn new_packer() -> Packer<Item> { Packer<Item>.new(shape_of(_, 4), page()) }
-fn square(side: Int) -> Item { Item { side } }
+pub fn new_packer(page: Sizing) -> Packer<Item> { Packer<Item>.new(shape_of(_, 4), page) }
+pub fn square(side: Int) -> Item { Item { side } }

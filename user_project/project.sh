@@ -3,16 +3,19 @@
 # fail even though `stet prove` passes here.
 
 package=$PWD
+user=$package/user_project
 project=$(mktemp -d)
 trap 'rm -rf "$project"' EXIT
 cd "$project"
 
 stet new . tool empty
 stet add "$package" local/rectpack
+cp -R "$user/helpers" "$user/size_functions" .
 
-# Releases the program that's on standard input, as out/main.
+# Releases the program that's in this file, as out/main.
 release() {
-  cat > src/main.stet
+  echo "Releasing $1"
+  cp "$1" src/main.stet
   stet release
 }
 
