@@ -1,26 +1,15 @@
 // Times long runs of cards on A4 sheets. So few fit on a sheet that the search for a bin takes
 // nearly all of the time, and some ways need twice as many sheets as others.
 
-import rectpack { Hold, Options, Packer, Shape, Way }
-
-type Call = plain | named(Hold) | best
-
-fn own_shape(shape: Shape) -> Shape { shape }
+import rectpack { Options, Shape }
+import ./timing { Call, a4_sheets, pack }
 
 fn measure(count: Size, may_turn: Bool, call: Call) {
   cards = List.filled(count, Shape { width: 105, height: 148, may_turn })
-  var packer = Packer<Shape>.new(own_shape, rectpack.fixed(210, 297), Options { padding: 2 })
-  start = Clock.monotonic()
-  unplaced = match call {
-    :plain => packer.add_all(cards)
-    :named(hold) => packer.add_all_by(cards, Way { order: :longer_side, hold })
-    :best => packer.add_all_best(cards).unplaced
-  }
-
-  took = Clock.monotonic() - start
-  if not unplaced.is_empty() { panic("every card should fit") }
+  run = pack(cards, a4_sheets(), call, Options { padding: 2 })
   turn = if may_turn { "may" } else { "may not" }
-  Console.print("{count} cards that {turn} turn, {call}: {packer.bins.size} sheets, {took.ms()} ms")
+  outcome = "{run.packer.bins.size} sheets, {run.took.ms()} ms"
+  Console.print("{count} cards that {turn} turn, {call}: {outcome}")
 }
 
 pub fn measure_all() {
