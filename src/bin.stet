@@ -1,6 +1,7 @@
-// One bin: the items that it holds, and where the next one should go.
+// One bin: the items that it holds, and where the next one should go. The terms that its
+// claims use are in layout.stet and choice.stet.
 
-part choice
+part layout, choice
 
 import ./free_space
 import ./geometry { Distance, Extent, Rect, are_apart, has_corner, has_size, is_inside, is_within }
@@ -50,96 +51,6 @@ pub type Bin<Item: Owned> {
   claim every space in @free {
     min(space.right - space.left, space.bottom - space.top) <= @largest_square
   }
-
-// An item could take this rectangle without breaking a rule, though the bin might have to grow.
-pub spec fn is_vacant<Item: Owned>(
-  rect: Rect,
-  placements: [Placement<Item>],
-  limit: Extent,
-  padding: Int,
-) -> Bool {
-  is_within(rect, limit)
-    and every placement in placements { are_apart(rect, placement.rect, padding) }
-}
-
-pub spec fn can_take<Item: Owned>(bin: Bin<Item>, rect: Rect) -> Bool {
-  is_vacant(rect, bin.placements, bin.sizing.limit, bin.padding)
-}
-
-// No position in the bin would do for an item, either way up that's allowed.
-pub spec fn is_too_full<Item: Owned>(
-  bin: Bin<Item>,
-  width: Int,
-  height: Int,
-  may_turn: Bool,
-) -> Bool {
-  every rect: Rect {
-    if has_size(rect, false, width, height) or (may_turn and has_size(rect, true, width, height)) {
-      not can_take(bin, rect)
-    }
-  }
-}
-
-pub spec fn has_settings<Item: Owned>(bin: Bin<Item>, sizing: Sizing, padding: Int) -> Bool {
-  bin.sizing == sizing and bin.padding == padding
-}
-
-// The bin has grown by just the steps that it took to hold the rectangle, if any.
-pub spec fn grew_to_hold<Item: Owned>(before: Bin<Item>, after: Bin<Item>, rect: Rect) -> Bool {
-  (after.size.width, after.size.height)
-    == size_to_reach(before.sizing, before.size, rect.right, rect.bottom)
-}
-
-// The two bins differ only in that each item has been replaced by its stand-in.
-pub spec fn is_mapped<Item: Owned, Other: Owned>(
-  mapped: Bin<Other>,
-  bin: Bin<Item>,
-  stand_in: fn(Placement<Item>) -> Other,
-) -> Bool {
-  has_settings(mapped, bin.sizing, bin.padding)
-    and mapped.size == bin.size
-    and mapped.free == bin.free
-    and mapped.largest_square == bin.largest_square
-    and mapped.placements.size == bin.placements.size
-    and every i, placed in bin.placements {
-      twin = mapped.placements[i]
-      identical(twin.item, stand_in(placed))
-        and twin.rect == placed.rect
-        and twin.is_turned == placed.is_turned
-    }
-}
-
-// The two bins have the same settings, size and rectangles, whichever items are in those.
-pub spec fn has_same_layout<Item: Owned>(a: Bin<Item>, b: Bin<Item>) -> Bool {
-  has_settings(a, b.sizing, b.padding)
-    and a.size == b.size
-    and a.placements.size == b.placements.size
-    and every i, placed in a.placements {
-      placed.rect == b.placements[i].rect and placed.is_turned == b.placements[i].is_turned
-    }
-}
-
-// One item has taken the place of another at this corner, and nothing else has changed.
-pub spec fn only_swapped<Item: Owned>(
-  before: Bin<Item>,
-  after: Bin<Item>,
-  left: Int,
-  top: Int,
-  taken_out: Item,
-  put_in: Item,
-) -> Bool {
-  has_same_layout(before, after)
-    and after.free == before.free
-    and after.largest_square == before.largest_square
-    and (any placed in before.placements { has_corner(placed.rect, left, top) })
-    and every i, placed in before.placements {
-      if has_corner(placed.rect, left, top) {
-        identical(placed.item, taken_out) and identical(after.placements[i].item, put_in)
-      } else {
-        identical(after.placements[i].item, placed.item)
-      }
-    }
-}
 
 pub fn empty<Item: Owned>(sizing: Sizing, padding: Distance) -> Bin<Item> {
   claim result.size == sizing.start

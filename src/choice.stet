@@ -77,6 +77,33 @@ spec fn is_unbeaten(chosen: Choice, rival: Choice, sizing: Sizing, size: Extent)
 
 // The rules below look at every position in the bin, and not just at the corners that are tried.
 
+spec fn is_position_for<Item: Owned>(
+  bin: Bin<Item>,
+  rect: Rect,
+  width: Int,
+  height: Int,
+  may_turn: Bool,
+) -> Bool {
+  can_take(bin, rect)
+    and (has_size(rect, false, width, height) or (may_turn and has_size(rect, true, width, height)))
+}
+
+// No position in the bin would do for an item, either way up that's allowed.
+pub spec fn is_too_full<Item: Owned>(
+  bin: Bin<Item>,
+  width: Int,
+  height: Int,
+  may_turn: Bool,
+) -> Bool {
+  every rect: Rect { not is_position_for(bin, rect, width, height, may_turn) }
+}
+
+// The bin has grown by just the steps that it took to hold the rectangle, if any.
+pub spec fn grew_to_hold<Item: Owned>(before: Bin<Item>, after: Bin<Item>, rect: Rect) -> Bool {
+  (after.size.width, after.size.height)
+    == size_to_reach(before.sizing, before.size, rect.right, rect.bottom)
+}
+
 // The longer side that the bin would have with an item in the rectangle, and then the shorter.
 spec fn sides_with<Item: Owned>(bin: Bin<Item>, rect: Rect) -> (Int, Int) {
   (width, height) = size_to_reach(bin.sizing, bin.size, rect.right, rect.bottom)
@@ -98,17 +125,6 @@ pub spec fn grows_least<Item: Owned>(
         and (is_within(rect, bin.size) or not is_within(other, bin.size))
     }
   }
-}
-
-spec fn is_position_for<Item: Owned>(
-  bin: Bin<Item>,
-  rect: Rect,
-  width: Int,
-  height: Int,
-  may_turn: Bool,
-) -> Bool {
-  can_take(bin, rect)
-    and (has_size(rect, false, width, height) or (may_turn and has_size(rect, true, width, height)))
 }
 
 // Any position can slide up and left to the corner of a maximal space, where it needs no more of
