@@ -5,16 +5,8 @@ part of rectpack
 // Returns the same packing with a shape in each item's place. Ways are tried on copies of this,
 // since the items themselves may be large, or impossible to copy.
 internal fn Packer.outline(self) -> Packer<Shape> {
-  outlines =
-    @bins.map(bin => bins.map_items(bin, placed => shape_in(placed.rect, placed.is_turned)))
+  outlines = @bins.map(bin => bins.outline(bin))
   Packer { bins: outlines, sizing: @sizing, options: @options, shape_of: same_shape }
-}
-
-// A trial only needs a placed item's rectangle. So its shape comes from that, and the outline's
-// claims don't depend on the user's `shape_of`.
-fn shape_in(rect: Rect, is_turned: Bool) -> Shape {
-  extent = if is_turned { rect.extent().turned() } else { rect.extent() }
-  Shape { width: extent.width, height: extent.height, may_turn: is_turned }
 }
 
 fn same_shape(shape: Shape) -> Shape { shape }

@@ -4,7 +4,9 @@
 part layout, choice
 
 import ./free_space
-import ./geometry { Distance, Extent, Rect, are_apart, has_corner, has_size, is_inside, is_within }
+import ./geometry {
+  Distance, Extent, Rect, Shape, are_apart, has_corner, has_size, is_inside, is_within,
+}
 import ./sizing { Sizing, further_takes_more, is_called_for, size_to_reach }
 
 // If the item took a quarter turn, the rectangle's width is the item's height.
@@ -64,27 +66,6 @@ pub fn empty<Item: Owned>(sizing: Sizing, padding: Distance) -> Bin<Item> {
     sizing,
     free: [Rect.at(0, 0, sizing.limit)],
     largest_square: sizing.limit.shorter_side(),
-  }
-}
-
-// Returns the same bin, with something else standing in for each item.
-pub fn map_items<Item: Owned, Other: Owned>(
-  bin: Bin<Item>,
-  stand_in: pure fn(Placement<Item>) -> Other,
-) -> Bin<Other> {
-  claim is_mapped(result, bin, stand_in)
-
-  Bin {
-    size: bin.size,
-    placements: bin.placements.map(placed => Placement {
-      item: stand_in(placed),
-      rect: placed.rect,
-      is_turned: placed.is_turned,
-    }),
-    padding: bin.padding,
-    sizing: bin.sizing,
-    free: bin.free,
-    largest_square: bin.largest_square,
   }
 }
 
@@ -246,6 +227,32 @@ pub fn replace_item<Item: Owned>(edit bin: Bin<Item>, index: Size, take item: It
   require index < bin.placements.size
 
   replace(edit bin.placements[index].item, item)
+}
+
+// Returns the same bin with a shape in each item's place, for the best way's trials.
+pub fn outline<Item: Owned>(bin: Bin<Item>) -> Bin<Shape> {
+  claim differ_only_in_items(result, bin)
+  claim every placed in result.placements { placed.item == shape_in(placed.rect, placed.is_turned) }
+
+  Bin {
+    size: bin.size,
+    placements: bin.placements.map(placed => Placement {
+      item: shape_in(placed.rect, placed.is_turned),
+      rect: placed.rect,
+      is_turned: placed.is_turned,
+    }),
+    padding: bin.padding,
+    sizing: bin.sizing,
+    free: bin.free,
+    largest_square: bin.largest_square,
+  }
+}
+
+// A trial only needs a placed item's rectangle. So its shape comes from that, and the outline's
+// claims don't depend on the user's `shape_of`.
+fn shape_in(rect: Rect, is_turned: Bool) -> Shape {
+  extent = if is_turned { rect.extent().turned() } else { rect.extent() }
+  Shape { width: extent.width, height: extent.height, may_turn: is_turned }
 }
 
 // If a space could stretch into another, the result would be vacant too, and so inside a third.

@@ -55,13 +55,3 @@ pub spec fn only_swapped<Item: Owned>(
       }
     }
 }
-
-// The two bins differ only in that each item has been replaced by its stand-in.
-pub spec fn is_mapped<Item: Owned, Other: Owned>(
-  mapped: Bin<Other>,
-  bin: Bin<Item>,
-  stand_in: fn(Placement<Item>) -> Other,
-) -> Bool {
-  differ_only_in_items(mapped, bin)
-    and every i, placed in bin.placements { identical(mapped.placements[i].item, stand_in(placed)) }
-}
