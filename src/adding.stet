@@ -1,0 +1,147 @@
+// The inner steps of adding one item, and of a batch.
+
+part of rectpack
+
+// Adds an item as if the shape that it has when held were its own. So a refusal's reason is only
+// about that shape.
+fn Packer.add_held(edit self, take item: Item, hold: Hold) -> Outcome<Item> {
+  spec lying = as_held(old @shape_of(item), hold)
+  claim if result is :unplaced(unplaced) {
+    identical(unplaced.item, old item)
+      and identical(self, old self)
+      and is_justified(unplaced.reason, lying, @bins, @sizing.limit, @options)
+  }
+
+  claim if result is :placed(spot) { only_gained(old @bins, @bins, old item, spot) }
+  claim nothing_moved(old @bins, @bins)
+  claim every other: Item {
+    times_placed(@bins, other)
+      == times_placed(old @bins, other)
+        + if result is :placed(_) and identical(other, old item) { 1 } else { 0 }
+  }
+
+  claim @sizing == old @sizing and @options == old @options
+  claim if must_refuse(lying, old @bins, @sizing.limit, @options) { result is :unplaced(_) }
+
+  // A turn that the hold made is already in `lying`.
+  claim if result is :placed(spot) {
+    is_best_spot(
+      Spot { ..spot, is_turned: spot.is_turned and hold is :free },
+      lying,
+      old @bins,
+      @sizing,
+      @options,
+    )
+  }
+
+  claim if result is :placed(spot) {
+    bins.grew_to_hold(
+      bin_or_new(old @bins, spot.bin, @sizing, @options),
+      @bins[spot.bin],
+      spot.rect,
+    )
+  }
+
+  (shape, is_held_turned) = held(@shape_of(item), hold)
+  if shape.width < 1 or shape.height < 1 { return :unplaced(Unplaced { item, reason: :no_area }) }
+  extent = Extent { width: shape.width, height: shape.height }
+  for index in 0..@bins.size {
+    position = bins.find_room(@bins[index], extent, shape.may_turn) else continue
+    spot = spot_at(index, position, is_held_turned)
+    bins.place(edit @bins[index], item, spot.rect, spot.is_turned)
+    return :placed(spot)
+  }
+
+  var bin = bins.empty<Item>(@sizing, @options.padding)
+  position = bins.find_room(bin, extent, shape.may_turn) else {
+    // If the item were small enough, the empty bin's corner would have taken it.
+    prove not bins.can_take(bin, Rect.at(0, 0, extent))
+    prove not (shape.may_turn and bins.can_take(bin, Rect.at(0, 0, extent.turned())))
+    return :unplaced(Unplaced { item, reason: :too_large })
+  }
+
+  if @options.max_bins is some(most) and @bins.size >= most {
+    return :unplaced(Unplaced { item, reason: :no_room })
+  }
+
+  spot = spot_at(@bins.size, position, is_held_turned)
+  bins.place(edit bin, item, spot.rect, spot.is_turned)
+  @bins.push(bin)
+  :placed(spot)
+}
+
+fn spot_at(bin: Size, position: bins.Position, is_held_turned: Bool) -> Spot {
+  Spot { bin, rect: position.rect, is_turned: is_held_turned or position.is_turned() }
+}
+
+// One pass of a batch. It returns the items that were refused, in order.
+internal fn Packer.offer_each(
+  edit self,
+  take items: List<Item>,
+  hold: Hold,
+) -> List<Unplaced<Item>> {
+  claim every item: Item {
+    times_placed(@bins, item) + result.count(left => identical(left.item, item))
+      == times_placed(old @bins, item) + (old items).count_of(item)
+  }
+
+  claim nothing_moved(old @bins, @bins)
+  claim hold is not :free or every unplaced in result {
+    if @shape_of(unplaced.item) returns shape {
+      is_justified(unplaced.reason, shape, @bins, @sizing.limit, @options)
+    }
+  }
+
+  claim if result.size == (old items).size { identical(@bins, old @bins) }
+  claim @sizing == old @sizing and @options == old @options
+  claim result.size <= (old items).size
+
+  // This is why a second pass adds nothing to a free one.
+  spec is_futile = hold is :free
+    and old (every item in items {
+      if @shape_of(item) returns shape { must_refuse(shape, @bins, @sizing.limit, @options) }
+    })
+
+  claim if is_futile {
+    identical(self, old self)
+      and result.size == (old items).size
+      and every i, left in result { identical(left.item, (old items)[i]) }
+  }
+
+  var left_over = List<Unplaced<Item>>()
+  spec batch = items
+  for at, item in take items {
+    // Each item so far has been placed or refused.
+    invariant every other: Item {
+      times_placed(@bins, other) + left_over.count(left => identical(left.item, other))
+        == times_placed(old @bins, other) + batch[..at].count_of(other)
+    }
+
+    invariant hold is not :free or every unplaced in left_over {
+      if @shape_of(unplaced.item) returns shape {
+        is_justified(unplaced.reason, shape, @bins, @sizing.limit, @options)
+      }
+    }
+
+    invariant if is_futile {
+      identical(self, old self)
+        and left_over.size == at
+        and every i, left in left_over { identical(left.item, batch[i]) }
+    }
+
+    if take @add_held(item, hold) is :unplaced(unplaced) { left_over.push(unplaced) }
+  }
+
+  left_over
+}
+
+internal fn items_of<Item: Owned>(take refused: List<Unplaced<Item>>) -> List<Item> {
+  claim identical(result, (old refused).map(unplaced => unplaced.item))
+  claim every item: Item {
+    result.count_of(item) == (old refused).count(left => identical(left.item, item))
+  }
+
+  var items = List<Item>()
+  for unplaced in take refused { items.push(unplaced.item) }
+  items
+}

@@ -1,0 +1,110 @@
+// The terms that the claims about adding items are written in. A user's own claims can use those
+// that are `pub`.
+
+part of rectpack
+
+// What a batch has to come to, however `add_all` goes about it. Only its claim uses this.
+fn Packer.add_one_by_one(edit self, take items: List<Item>) -> List<Unplaced<Item>> {
+  @sort_batch(edit items, :longer_side)
+  var left_over = List<Unplaced<Item>>()
+  for item in take items {
+    if take @add(item) is :unplaced(unplaced) { left_over.push(unplaced) }
+  }
+
+  left_over
+}
+
+pub spec fn suits(shape: Shape, rect: Rect, is_turned: Bool) -> Bool {
+  geometry.has_size(rect, is_turned, shape.width, shape.height)
+    and (shape.may_turn or not is_turned)
+}
+
+// The reason that's given for an unplaced item is true.
+pub spec fn is_justified<Item: Owned>(
+  reason: Reason,
+  shape: Shape,
+  all: [Bin<Item>],
+  limit: Extent,
+  options: Options,
+) -> Bool {
+  has_area = shape.width > 0 and shape.height > 0
+  fits_alone = (shape.width <= limit.width and shape.height <= limit.height)
+    or (shape.may_turn and shape.height <= limit.width and shape.width <= limit.height)
+  match reason {
+    :no_area => not has_area
+    :too_large => has_area and not fits_alone
+    :no_room => has_area and fits_alone and options.max_bins == all.size and every bin in all {
+      bins.is_too_full(bin, shape.width, shape.height, shape.may_turn)
+    }
+  }
+}
+
+// There's some true reason to refuse an item of this shape.
+spec fn must_refuse<Item: Owned>(
+  shape: Shape,
+  all: [Bin<Item>],
+  limit: Extent,
+  options: Options,
+) -> Bool {
+  is_justified(:no_area, shape, all, limit, options)
+    or is_justified(:too_large, shape, all, limit, options)
+    or is_justified(:no_room, shape, all, limit, options)
+}
+
+// The spot is in the first bin with any room for the item, grows it no more than any other
+// would, and is the best fit there.
+pub spec fn is_best_spot<Item: Owned>(
+  spot: Spot,
+  shape: Shape,
+  all: [Bin<Item>],
+  sizing: Sizing,
+  options: Options,
+) -> Bool {
+  chosen = bin_or_new(all, spot.bin, sizing, options)
+  bins.is_best_fit(chosen, spot.rect, spot.is_turned, shape.width, shape.height, shape.may_turn)
+    and bins.grows_least(chosen, spot.rect, shape.width, shape.height, shape.may_turn)
+    and every index, bin in all {
+      if index < spot.bin {
+        bins.is_too_full(bin, shape.width, shape.height, shape.may_turn)
+      }
+    }
+}
+
+// The bin at an index, or the empty one that would be opened there.
+pub spec fn bin_or_new<Item: Owned>(
+  all: [Bin<Item>],
+  index: Size,
+  sizing: Sizing,
+  options: Options,
+) -> Bin<Item> {
+  if index < all.size { all[index] } else { bins.empty<Item>(sizing, options.padding) }
+}
+
+pub spec fn times_placed<Item: Owned>(all: [Bin<Item>], item: Item) -> Int {
+  all.sum(bin => bin.placements.count(placement => identical(placement.item, item)))
+}
+
+// Every placement is still where it was, in the same bin, and no bin has shrunk.
+pub spec fn nothing_moved<Item: Owned>(before: [Bin<Item>], after: [Bin<Item>]) -> Bool {
+  before.size <= after.size and every index, bin in before {
+    bin.placements.is_prefix_of(after[index].placements)
+      and bin.size.width <= after[index].size.width
+      and bin.size.height <= after[index].size.height
+  }
+}
+
+// The item has been added at the spot, in an old bin or one new one, and the other bins are as they
+// were.
+pub spec fn only_gained<Item: Owned>(
+  before: [Bin<Item>],
+  after: [Bin<Item>],
+  item: Item,
+  spot: Spot,
+) -> Bool {
+  earlier = if spot.bin < before.size { before[spot.bin].placements[..] } else { [] }
+  placement = Placement { item, rect: spot.rect, is_turned: spot.is_turned }
+  spot.bin <= before.size
+    and after.size == max(before.size, spot.bin + 1)
+    and identical(after[spot.bin].placements, earlier + [placement])
+    and every index, bin in before { index == spot.bin or identical(after[index], bin) }
+}
