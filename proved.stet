@@ -1,8 +1,8 @@
 // Laws that compare two calls. This file is only here for its proofs, and users can't import it.
 
 import ./rectpack {
-  Outcome, Packer, Rect, Shape, Unplaced, Way, bin_or_new, is_best_spot, is_justified, items_of,
-  suits, try_way,
+  Outcome, Packer, Rect, Shape, Unplaced, Way, as_held, bin_or_new, is_best_spot, is_justified,
+  items_of, suits, try_way,
 }
 import ./src/bin as bins
 
@@ -152,17 +152,20 @@ proof fn layout_decides_outcome<Item: Owned>(
   require are_alike(a, b), is_outcome_for(in_a, a, item), is_outcome_for(in_b, b, item)
   claim identical(in_a, in_b)
 
-  shape = a.shape_of(item)
+  piece = as_held(a.shape_of(item), :free)
   prove every i, bin in a.bins {
-    every rect: Rect { bins.can_take(bin, rect) == bins.can_take(b.bins[i], rect) }
+    every rect: Rect {
+      bins.is_position_for(bin, rect, piece) == bins.is_position_for(b.bins[i], rect, piece)
+    }
   }
 
+  // A bin that took the item isn't too full for it, so the other packing can't have passed it by.
   prove if in_a is :placed(spot) {
-    bins.can_take(bin_or_new(a.bins, spot.bin, a.sizing, a.options), spot.rect)
+    bins.is_position_for(bin_or_new(a.bins, spot.bin, a.sizing, a.options), spot.rect, piece)
   }
 
   prove if in_b is :placed(spot) {
-    bins.can_take(bin_or_new(b.bins, spot.bin, b.sizing, b.options), spot.rect)
+    bins.is_position_for(bin_or_new(b.bins, spot.bin, b.sizing, b.options), spot.rect, piece)
   }
 
   if in_a is :placed(spot) and in_b is :placed(twin) {
@@ -172,9 +175,7 @@ proof fn layout_decides_outcome<Item: Owned>(
       bin_or_new(b.bins, twin.bin, b.sizing, b.options),
       (spot.rect, spot.is_turned),
       (twin.rect, twin.is_turned),
-      shape.width,
-      shape.height,
-      shape.may_turn,
+      piece,
     )
   }
 }

@@ -12,7 +12,7 @@ must not panic
 part src/adding, src/ways, src/best, src/swap, src/terms
 
 import big
-import ./src/bin as bins
+import ./src/bin as bins { Piece }
 import ./src/geometry
 import ./src/sizing as sizes
 

@@ -2,14 +2,13 @@
 
 part of rectpack
 
-// Adds an item as if the shape that it has when held were its own. So a refusal's reason is only
-// about that shape.
+// Adds an item, lying as it's held. So a refusal's reason is only about that way up.
 fn Packer.add_held(edit self, take item: Item, hold: Hold) -> Outcome<Item> {
   spec lying = as_held(old @shape_of(item), hold)
   claim if result is :unplaced(unplaced) {
     identical(unplaced.item, old item)
       and identical(self, old self)
-      and is_justified(unplaced.reason, lying, @bins, @sizing.limit, @options)
+      and is_true_reason(unplaced.reason, lying, @bins, @sizing.limit, @options)
   }
 
   claim if result is :placed(spot) { only_gained(old @bins, @bins, old item, spot) }
@@ -23,17 +22,7 @@ fn Packer.add_held(edit self, take item: Item, hold: Hold) -> Outcome<Item> {
   claim @sizing == old @sizing and @options == old @options
   claim if must_refuse(lying, old @bins, @sizing.limit, @options) { result is :unplaced(_) }
 
-  // A turn that the hold made is already in `lying`.
-  claim if result is :placed(spot) {
-    is_best_spot(
-      Spot { ..spot, is_turned: spot.is_turned and hold is :free },
-      lying,
-      old @bins,
-      @sizing,
-      @options,
-    )
-  }
-
+  claim if result is :placed(spot) { is_spot_for(spot, lying, old @bins, @sizing, @options) }
   claim if result is :placed(spot) {
     bins.grew_to_hold(
       bin_or_new(old @bins, spot.bin, @sizing, @options),
@@ -42,21 +31,21 @@ fn Packer.add_held(edit self, take item: Item, hold: Hold) -> Outcome<Item> {
     )
   }
 
-  (shape, is_held_turned) = held(@shape_of(item), hold)
-  if shape.width < 1 or shape.height < 1 { return :unplaced(Unplaced { item, reason: :no_area }) }
-  extent = Extent { width: shape.width, height: shape.height }
+  piece = held(@shape_of(item), hold)
+  if piece.width < 1 or piece.height < 1 { return :unplaced(Unplaced { item, reason: :no_area }) }
   for index in 0..@bins.size {
-    position = bins.find_room(@bins[index], extent, shape.may_turn) else continue
-    spot = spot_at(index, position, is_held_turned)
+    position = bins.find_room(@bins[index], piece) else continue
+    spot = spot_at(index, position)
     bins.place(edit @bins[index], item, spot.rect, spot.is_turned)
     return :placed(spot)
   }
 
   var bin = bins.empty<Item>(@sizing, @options.padding)
-  position = bins.find_room(bin, extent, shape.may_turn) else {
+  position = bins.find_room(bin, piece) else {
     // If the item were small enough, the empty bin's corner would have taken it.
-    prove not bins.can_take(bin, Rect.at(0, 0, extent))
-    prove not (shape.may_turn and bins.can_take(bin, Rect.at(0, 0, extent.turned())))
+    spec extent = Extent { width: piece.width, height: piece.height }
+    prove not bins.is_position_for(bin, Rect.at(0, 0, extent), piece)
+    prove not bins.is_position_for(bin, Rect.at(0, 0, extent.turned()), piece)
     return :unplaced(Unplaced { item, reason: :too_large })
   }
 
@@ -64,14 +53,14 @@ fn Packer.add_held(edit self, take item: Item, hold: Hold) -> Outcome<Item> {
     return :unplaced(Unplaced { item, reason: :no_room })
   }
 
-  spot = spot_at(@bins.size, position, is_held_turned)
+  spot = spot_at(@bins.size, position)
   bins.place(edit bin, item, spot.rect, spot.is_turned)
   @bins.push(bin)
   :placed(spot)
 }
 
-fn spot_at(bin: Size, position: bins.Position, is_held_turned: Bool) -> Spot {
-  Spot { bin, rect: position.rect, is_turned: is_held_turned or position.is_turned() }
+fn spot_at(bin: Size, position: bins.Position) -> Spot {
+  Spot { bin, rect: position.rect, is_turned: position.is_turned() }
 }
 
 // One pass of a batch. It returns the items that were refused, in order.
@@ -99,7 +88,9 @@ internal fn Packer.offer_each(
   // This is why a second pass adds nothing to a free one.
   spec is_futile = hold is :free
     and old (every item in items {
-      if @shape_of(item) returns shape { must_refuse(shape, @bins, @sizing.limit, @options) }
+      if @shape_of(item) returns shape {
+        must_refuse(as_held(shape, :free), @bins, @sizing.limit, @options)
+      }
     })
 
   claim if is_futile {

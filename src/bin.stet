@@ -12,6 +12,11 @@ import ./sizing { Sizing, further_takes_more, is_called_for, size_to_reach }
 // If the item took a quarter turn, the rectangle's width is the item's height.
 pub data Placement<Item: Owned> { item: Item, rect: Rect, is_turned: Bool }
 
+// An item that's looking for room: its own width and height, and which way up it may lie.
+pub data Piece { width: Int, height: Int, turn: Turn }
+
+pub type Turn = upright | turned | either
+
 pub type Bin<Item: Owned> {
   pub readonly size: Extent,
   pub readonly placements: List<Placement<Item>>,  // In the order that they were placed.
@@ -88,7 +93,7 @@ pub type Position { pub readonly rect: Rect, score: Score }
 pub fn Position.is_turned(self) -> Bool { @score.is_turned }
 
 // A score, in the form that `rank` gives.
-spec fn parts(score: Score) -> (Int, Int, Int, Int, Bool, Int, Int) {
+spec fn parts(score: Score) -> Rank {
   (
     score.longer_bin_side,
     score.shorter_bin_side,
@@ -138,36 +143,27 @@ fn keep_better(edit best: Position?, candidate: Position?) {
 }
 
 // Returns the best position for an item, or none if there's no room for it even at the limit.
-pub fn find_room<Item: Owned>(bin: Bin<Item>, extent: Extent, may_turn: Bool) -> Position? {
+pub fn find_room<Item: Owned>(bin: Bin<Item>, piece: Piece) -> Position? {
+  require piece.width > 0, piece.height > 0
   claim if result is some(position) { can_take(bin, position.rect) }
-  claim if result is some(position) {
-    has_size(position.rect, position.is_turned(), extent.width, extent.height)
-      and (may_turn or not position.is_turned())
-  }
+  claim if result is some(position) { lies_in(piece, position.rect, position.is_turned()) }
+  claim if result is none { is_too_full(bin, piece) }
+  claim if result is some(position) { is_best_fit(bin, position.rect, position.is_turned(), piece) }
+  claim if result is some(position) { grows_least(bin, position.rect, piece) }
 
-  claim if result is none { is_too_full(bin, extent.width, extent.height, may_turn) }
-
-  claim if result is some(position) {
-    is_best_fit(bin, position.rect, position.is_turned(), extent.width, extent.height, may_turn)
-  }
-
-  claim if result is some(position) {
-    grows_least(bin, position.rect, extent.width, extent.height, may_turn)
-  }
-
+  extent = Extent { width: piece.width, height: piece.height }
   if extent.shorter_side() > bin.largest_square { return none }
   var best: Position? = none
   for at, space in bin.free {
     invariant best is not none or every passed in bin.free[..at] {
-      not extent.fits_in(passed.extent())
-        and not (may_turn and extent.turned().fits_in(passed.extent()))
+      not is_open(passed, piece, false) and not is_open(passed, piece, true)
     }
 
     // The best position is in the corner of a space that's been tried, and none of those beats it.
     invariant if best is some(position) {
       any passed in bin.free[..at] {
-        chosen = choice_of(passed, extent.width, extent.height, position.is_turned())
-        fits(chosen)
+        chosen = choice_of(passed, piece, position.is_turned())
+        is_open(passed, piece, position.is_turned())
           and position.rect.left == passed.left
           and position.rect.top == passed.top
           and parts(position.score) == rank(chosen, bin.sizing, bin.size)
@@ -176,18 +172,19 @@ pub fn find_room<Item: Owned>(bin: Bin<Item>, extent: Extent, may_turn: Bool) ->
 
     invariant if best is some(position) {
       every passed in bin.free[..at] {
-        upright = choice_of(passed, extent.width, extent.height, false)
-        turned = choice_of(passed, extent.width, extent.height, true)
-        (not fits(upright) or parts(position.score) <= rank(upright, bin.sizing, bin.size))
-          and (not may_turn
-            or not fits(turned)
-            or parts(position.score) <= rank(turned, bin.sizing, bin.size))
+        is_unbeaten_in(passed, parts(position.score), piece, bin.sizing, bin.size)
       }
     }
 
-    keep_better(edit best, position_in(bin, space, extent, false))
-    if may_turn {
-      keep_better(edit best, position_in(bin, space, extent.turned(), true))
+    // Most spaces are slivers, and one test rules those out for both ways up.
+    if extent.shorter_side() > space.extent().shorter_side() { continue }
+    match piece.turn {
+      :upright => keep_better(edit best, position_in(bin, space, extent, false))
+      :turned => keep_better(edit best, position_in(bin, space, extent.turned(), true))
+      :either => {
+        keep_better(edit best, position_in(bin, space, extent, false))
+        keep_better(edit best, position_in(bin, space, extent.turned(), true))
+      }
     }
   }
 
@@ -198,14 +195,7 @@ pub fn find_room<Item: Owned>(bin: Bin<Item>, extent: Extent, may_turn: Bool) ->
   }
 
   if best is some(position) {
-    proof best_fit_grows_least(
-      bin,
-      position.rect,
-      position.is_turned(),
-      extent.width,
-      extent.height,
-      may_turn,
-    )
+    proof best_fit_grows_least(bin, position.rect, position.is_turned(), piece)
   }
 
   best

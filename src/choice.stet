@@ -10,15 +10,24 @@ spec fn is_maximal<Item: Owned>(bin: Bin<Item>, space: Rect) -> Bool {
   }
 }
 
+spec fn may_lie(piece: Piece, is_turned: Bool) -> Bool {
+  piece.turn == :either or is_turned == (piece.turn == :turned)
+}
+
+// The rectangle is just the piece's size, with the piece a way up that's allowed.
+pub spec fn lies_in(piece: Piece, rect: Rect, is_turned: Bool) -> Bool {
+  may_lie(piece, is_turned) and has_size(rect, is_turned, piece.width, piece.height)
+}
+
 // One way to place an item: in the top left corner of a space, and one way up. The width and height
 // are the item's as it would lie.
 spec data Choice { space: Rect, width: Int, height: Int, is_turned: Bool }
 
-spec fn choice_of(space: Rect, width: Int, height: Int, is_turned: Bool) -> Choice {
+spec fn choice_of(space: Rect, piece: Piece, is_turned: Bool) -> Choice {
   if is_turned {
-    Choice { space, width: height, height: width, is_turned }
+    Choice { space, width: piece.height, height: piece.width, is_turned }
   } else {
-    Choice { space, width, height, is_turned }
+    Choice { space, width: piece.width, height: piece.height, is_turned }
   }
 }
 
@@ -27,8 +36,15 @@ spec fn fits(choice: Choice) -> Bool {
     and choice.space.top + choice.height <= choice.space.bottom
 }
 
+// The piece may lie this way up, and then fits the space.
+spec fn is_open(space: Rect, piece: Piece, is_turned: Bool) -> Bool {
+  may_lie(piece, is_turned) and fits(choice_of(space, piece, is_turned))
+}
+
 // Of two choices, the one with the lower rank wins. The parts are compared in order.
-spec fn rank(choice: Choice, sizing: Sizing, size: Extent) -> (Int, Int, Int, Int, Bool, Int, Int) {
+type Rank = (Int, Int, Int, Int, Bool, Int, Int)
+
+spec fn rank(choice: Choice, sizing: Sizing, size: Extent) -> Rank {
   right = choice.space.left + choice.width
   bottom = choice.space.top + choice.height
   (bin_width, bin_height) = size_to_reach(sizing, size, right, bottom)
@@ -45,57 +61,49 @@ spec fn rank(choice: Choice, sizing: Sizing, size: Extent) -> (Int, Int, Int, In
   )
 }
 
-// The item is in the corner of a maximal space, and no other such space would rank better, either
-// way up that's allowed.
+// The piece is in the corner of a maximal space, and no other such space would rank better.
 pub spec fn is_best_fit<Item: Owned>(
   bin: Bin<Item>,
   rect: Rect,
   is_turned: Bool,
-  width: Int,
-  height: Int,
-  may_turn: Bool,
+  piece: Piece,
 ) -> Bool {
   any space: Rect {
-    chosen = choice_of(space, width, height, is_turned)
+    chosen = choice_of(space, piece, is_turned)
     is_maximal(bin, space)
       and fits(chosen)
       and rect.left == space.left
       and rect.top == space.top
       and every other: Rect {
         if is_maximal(bin, other) {
-          is_unbeaten(chosen, choice_of(other, width, height, false), bin.sizing, bin.size)
-            and (not may_turn
-              or is_unbeaten(chosen, choice_of(other, width, height, true), bin.sizing, bin.size))
+          is_unbeaten_in(other, rank(chosen, bin.sizing, bin.size), piece, bin.sizing, bin.size)
         }
       }
   }
 }
 
-spec fn is_unbeaten(chosen: Choice, rival: Choice, sizing: Sizing, size: Extent) -> Bool {
-  not fits(rival) or rank(chosen, sizing, size) <= rank(rival, sizing, size)
+// The piece would rank no better in this space, either way up that's allowed.
+spec fn is_unbeaten_in(
+  space: Rect,
+  best: Rank,
+  piece: Piece,
+  sizing: Sizing,
+  size: Extent,
+) -> Bool {
+  (not is_open(space, piece, false) or best <= rank(choice_of(space, piece, false), sizing, size))
+    and (not is_open(space, piece, true)
+      or best <= rank(choice_of(space, piece, true), sizing, size))
 }
 
 // The rules below look at every position in the bin, and not just at the corners that are tried.
 
-spec fn is_position_for<Item: Owned>(
-  bin: Bin<Item>,
-  rect: Rect,
-  width: Int,
-  height: Int,
-  may_turn: Bool,
-) -> Bool {
-  can_take(bin, rect)
-    and (has_size(rect, false, width, height) or (may_turn and has_size(rect, true, width, height)))
+pub spec fn is_position_for<Item: Owned>(bin: Bin<Item>, rect: Rect, piece: Piece) -> Bool {
+  can_take(bin, rect) and (lies_in(piece, rect, false) or lies_in(piece, rect, true))
 }
 
-// No position in the bin would do for an item, either way up that's allowed.
-pub spec fn is_too_full<Item: Owned>(
-  bin: Bin<Item>,
-  width: Int,
-  height: Int,
-  may_turn: Bool,
-) -> Bool {
-  every rect: Rect { not is_position_for(bin, rect, width, height, may_turn) }
+// No position in the bin would do for the piece, either way up that's allowed.
+pub spec fn is_too_full<Item: Owned>(bin: Bin<Item>, piece: Piece) -> Bool {
+  every rect: Rect { not is_position_for(bin, rect, piece) }
 }
 
 // The bin has grown by just the steps that it took to hold the rectangle, if any.
@@ -112,15 +120,9 @@ spec fn sides_with<Item: Owned>(bin: Bin<Item>, rect: Rect) -> (Int, Int) {
 
 // The bin doesn't grow for the item if it fits anywhere in it. If it has to, no other position
 // would have left it smaller.
-pub spec fn grows_least<Item: Owned>(
-  bin: Bin<Item>,
-  rect: Rect,
-  width: Int,
-  height: Int,
-  may_turn: Bool,
-) -> Bool {
+pub spec fn grows_least<Item: Owned>(bin: Bin<Item>, rect: Rect, piece: Piece) -> Bool {
   every other: Rect {
-    if is_position_for(bin, other, width, height, may_turn) {
+    if is_position_for(bin, other, piece) {
       sides_with(bin, rect) <= sides_with(bin, other)
         and (is_within(rect, bin.size) or not is_within(other, bin.size))
     }
@@ -133,18 +135,14 @@ proof fn best_fit_grows_least<Item: Owned>(
   bin: Bin<Item>,
   rect: Rect,
   is_turned: Bool,
-  width: Int,
-  height: Int,
-  may_turn: Bool,
+  piece: Piece,
 ) {
-  require has_size(rect, is_turned, width, height), can_take(bin, rect)
-  require is_best_fit(bin, rect, is_turned, width, height, may_turn)
-  claim grows_least(bin, rect, width, height, may_turn)
+  require lies_in(piece, rect, is_turned), can_take(bin, rect)
+  require is_best_fit(bin, rect, is_turned, piece)
+  claim grows_least(bin, rect, piece)
 
   prove every other: Rect {
-    if is_position_for(bin, other, width, height, may_turn) {
-      sides_with(bin, rect) <= sides_with(bin, other)
-    }
+    if is_position_for(bin, other, piece) { sides_with(bin, rect) <= sides_with(bin, other) }
   } by {
     if bin.free.first_where(space => is_inside(other, space)) is some(space) {
       prove is_maximal(bin, space)
@@ -166,14 +164,12 @@ pub proof fn layout_decides_best_fit<Item: Owned>(
   b: Bin<Item>,
   in_a: (Rect, Bool),
   in_b: (Rect, Bool),
-  width: Int,
-  height: Int,
-  may_turn: Bool,
+  piece: Piece,
 ) {
-  require has_same_layout(a, b), may_turn or not (in_a.1 or in_b.1)
-  require has_size(in_a.0, in_a.1, width, height), has_size(in_b.0, in_b.1, width, height)
-  require is_best_fit(a, in_a.0, in_a.1, width, height, may_turn)
-  require is_best_fit(b, in_b.0, in_b.1, width, height, may_turn)
+  require has_same_layout(a, b)
+  require lies_in(piece, in_a.0, in_a.1), lies_in(piece, in_b.0, in_b.1)
+  require is_best_fit(a, in_a.0, in_a.1, piece)
+  require is_best_fit(b, in_b.0, in_b.1, piece)
   claim in_a == in_b
 
   prove every rect: Rect { can_take(a, rect) == can_take(b, rect) }

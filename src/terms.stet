@@ -27,28 +27,42 @@ pub spec fn is_justified<Item: Owned>(
   limit: Extent,
   options: Options,
 ) -> Bool {
-  has_area = shape.width > 0 and shape.height > 0
-  fits_alone = (shape.width <= limit.width and shape.height <= limit.height)
-    or (shape.may_turn and shape.height <= limit.width and shape.width <= limit.height)
-  match reason {
-    :no_area => not has_area
-    :too_large => has_area and not fits_alone
-    :no_room => has_area and fits_alone and options.max_bins == all.size and every bin in all {
-      bins.is_too_full(bin, shape.width, shape.height, shape.may_turn)
-    }
-  }
+  is_true_reason(reason, as_held(shape, :free), all, limit, options)
 }
 
-// There's some true reason to refuse an item of this shape.
-spec fn must_refuse<Item: Owned>(
-  shape: Shape,
+// The same, for an item that may be held.
+spec fn is_true_reason<Item: Owned>(
+  reason: Reason,
+  piece: Piece,
   all: [Bin<Item>],
   limit: Extent,
   options: Options,
 ) -> Bool {
-  is_justified(:no_area, shape, all, limit, options)
-    or is_justified(:too_large, shape, all, limit, options)
-    or is_justified(:no_room, shape, all, limit, options)
+  has_area = piece.width > 0 and piece.height > 0
+  fits_alone = (piece.turn != :turned
+      and piece.width <= limit.width
+      and piece.height <= limit.height)
+    or (piece.turn != :upright and piece.height <= limit.width and piece.width <= limit.height)
+  match reason {
+    :no_area => not has_area
+    :too_large => has_area and not fits_alone
+    :no_room => has_area
+      and fits_alone
+      and options.max_bins == all.size
+      and every bin in all { bins.is_too_full(bin, piece) }
+  }
+}
+
+// There's some true reason to refuse the piece.
+spec fn must_refuse<Item: Owned>(
+  piece: Piece,
+  all: [Bin<Item>],
+  limit: Extent,
+  options: Options,
+) -> Bool {
+  is_true_reason(:no_area, piece, all, limit, options)
+    or is_true_reason(:too_large, piece, all, limit, options)
+    or is_true_reason(:no_room, piece, all, limit, options)
 }
 
 // The spot is in the first bin with any room for the item, grows it no more than any other
@@ -60,13 +74,22 @@ pub spec fn is_best_spot<Item: Owned>(
   sizing: Sizing,
   options: Options,
 ) -> Bool {
+  is_spot_for(spot, as_held(shape, :free), all, sizing, options)
+}
+
+// The same, for an item that may be held.
+spec fn is_spot_for<Item: Owned>(
+  spot: Spot,
+  piece: Piece,
+  all: [Bin<Item>],
+  sizing: Sizing,
+  options: Options,
+) -> Bool {
   chosen = bin_or_new(all, spot.bin, sizing, options)
-  bins.is_best_fit(chosen, spot.rect, spot.is_turned, shape.width, shape.height, shape.may_turn)
-    and bins.grows_least(chosen, spot.rect, shape.width, shape.height, shape.may_turn)
+  bins.is_best_fit(chosen, spot.rect, spot.is_turned, piece)
+    and bins.grows_least(chosen, spot.rect, piece)
     and every index, bin in all {
-      if index < spot.bin {
-        bins.is_too_full(bin, shape.width, shape.height, shape.may_turn)
-      }
+      if index < spot.bin { bins.is_too_full(bin, piece) }
     }
 }
 

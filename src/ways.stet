@@ -52,20 +52,16 @@ fn by_area(shape: Shape) -> i128 {
 fn by_height(shape: Shape) -> (Int, Int) { (~shape.height, ~shape.width) }
 fn by_width(shape: Shape) -> (Int, Int) { (~shape.width, ~shape.height) }
 
-// Returns the shape that an item has as it's held, and whether that took a turn.
-fn held(shape: Shape, hold: Hold) -> (Shape, Bool) {
-  needs_turn = match hold {
-    :free => return (shape, false)
-    :upright => false
-    :landscape => shape.width < shape.height
-    :portrait => shape.height < shape.width
+// Returns an item as it's offered to the bins, under a hold.
+fn held(shape: Shape, hold: Hold) -> Piece {
+  turn: bins.Turn = match hold {
+    :free if shape.may_turn => :either
+    :landscape if shape.may_turn and shape.width < shape.height => :turned
+    :portrait if shape.may_turn and shape.height < shape.width => :turned
+    :free | :upright | :landscape | :portrait => :upright
   }
 
-  if needs_turn and shape.may_turn {
-    (Shape { width: shape.height, height: shape.width, may_turn: false }, true)
-  } else {
-    (Shape { ..shape, may_turn: false }, false)
-  }
+  Piece { width: shape.width, height: shape.height, turn }
 }
 
 // The claims use these terms, which share no code with the functions above.
@@ -84,14 +80,16 @@ spec fn area_of(shape: Shape) -> Int {
   if shape.width < 1 or shape.height < 1 { 0 } else { shape.width * shape.height }
 }
 
-// The shape that an item is offered in.
-spec fn as_held(shape: Shape, hold: Hold) -> Shape {
-  if not shape.may_turn { return shape }
-  (longer, shorter) = (max(shape.width, shape.height), min(shape.width, shape.height))
-  match hold {
-    :free => shape
-    :upright => Shape { ..shape, may_turn: false }
-    :landscape => Shape { width: longer, height: shorter, may_turn: false }
-    :portrait => Shape { width: shorter, height: longer, may_turn: false }
+// An item that's held takes a turn just if it may, and its width isn't the side that goes across.
+internal spec fn as_held(shape: Shape, hold: Hold) -> Piece {
+  upright = Piece { width: shape.width, height: shape.height, turn: :upright }
+  if not shape.may_turn { return upright }
+  across = match hold {
+    :free => return Piece { ..upright, turn: :either }
+    :upright => shape.width
+    :landscape => max(shape.width, shape.height)
+    :portrait => min(shape.width, shape.height)
   }
+
+  if across == shape.width { upright } else { Piece { ..upright, turn: :turned } }
 }
