@@ -94,6 +94,12 @@ pub type Packer<Item: Owned> {
     }
   }
 
+  // No call changes the settings, and only a swap touches an item that's placed.
+  claim every method {
+    @sizing == old @sizing and @options == old @options and identical(@shape_of, old @shape_of)
+  }
+  claim every method except [swap] { nothing_moved(old @bins, @bins) }
+
 // Makes an empty packing. `shape_of` is a named function, and may be called more than once for an
 // item. It may stop the program on an item that has no size.
 pub fn Packer.new(
@@ -109,37 +115,9 @@ pub fn Packer.new(
 // Puts an item in the first bin that has room or can grow to make some, or else in a new one. If it
 // can't, it hands the item back and changes nothing.
 pub fn Packer.add(edit self, take item: Item) -> Outcome<Item> uses nothing {
-  claim if result is :unplaced(unplaced) {
-    identical(unplaced.item, old item) and identical(self, old self)
-  }
-
-  claim if result is :placed(spot) { only_gained(old @bins, @bins, old item, spot) }
-  claim nothing_moved(old @bins, @bins)
-  claim every other: Item {
-    times_placed(@bins, other)
-      == times_placed(old @bins, other)
-        + if result is :placed(_) and identical(other, old item) { 1 } else { 0 }
-  }
-
-  claim @sizing == old @sizing and @options == old @options
-
-  // The item goes where README.md's "How it chooses" says, and its bin grows by the usual steps.
-  claim if result is :placed(spot) {
-    is_best_spot(spot, @shape_of(old item), old @bins, @sizing, @options)
-  }
-
-  claim if result is :placed(spot) {
-    bins.grew_to_hold(
-      bin_or_new(old @bins, spot.bin, @sizing, @options),
-      @bins[spot.bin],
-      spot.rect,
-    )
-  }
-
-  claim if result is :unplaced(unplaced) {
-    is_justified(unplaced.reason, @shape_of(unplaced.item), @bins, @sizing.limit, @options)
-  }
-
+  spec piece = as_held(old @shape_of(item), :free)
+  claim accounts_for_item(old @bins, @bins, old item, result)
+  claim is_as_chosen(old @bins, @bins, piece, result, @sizing, @options)
   claim terminates
 
   @add_held(item, :free)
@@ -148,25 +126,11 @@ pub fn Packer.add(edit self, take item: Item) -> Outcome<Item> uses nothing {
 // Adds a batch, and returns the items that couldn't be placed. It goes from the largest item to the
 // smallest, which usually packs more tightly than adding them as they come.
 pub fn Packer.add_all(edit self, take items: List<Item>) -> List<Unplaced<Item>> uses nothing {
-  // Every item is placed or handed back, and none is both or appears twice.
-  claim every item: Item {
-    times_placed(@bins, item) + result.count(left => identical(left.item, item))
-      == times_placed(old @bins, item) + (old items).count_of(item)
-  }
-
-  claim nothing_moved(old @bins, @bins)
-  claim every unplaced in result {
-    if @shape_of(unplaced.item) returns shape {
-      is_justified(unplaced.reason, shape, @bins, @sizing.limit, @options)
-    }
-  }
+  claim accounts_for_batch(old @bins, @bins, old items, result)
+  claim have_true_reasons(result, Sizer { shape_of: @shape_of }, @bins, @sizing, @options)
 
   // It comes to the same as adding the items one at a time, largest first.
   claim same as Packer.add_one_by_one
-
-  claim if result.size == (old items).size { identical(@bins, old @bins) }
-  claim @sizing == old @sizing and @options == old @options
-
   claim terminates
 
   @add_all_by(items, Way { order: :longer_side, hold: :free })
@@ -177,21 +141,9 @@ pub fn Packer.add_all(edit self, take items: List<Item>) -> List<Unplaced<Item>>
 // turn if they may.
 pub fn Packer.add_all_by(edit self, take items: List<Item>, way: Way) -> List<Unplaced<Item>>
     uses nothing {
-  // It keeps the same rules as `add_all`. Its two passes are claimed in proved.stet.
-  claim every item: Item {
-    times_placed(@bins, item) + result.count(left => identical(left.item, item))
-      == times_placed(old @bins, item) + (old items).count_of(item)
-  }
-
-  claim nothing_moved(old @bins, @bins)
-  claim every unplaced in result {
-    if @shape_of(unplaced.item) returns shape {
-      is_justified(unplaced.reason, shape, @bins, @sizing.limit, @options)
-    }
-  }
-
-  claim if result.size == (old items).size { identical(@bins, old @bins) }
-  claim @sizing == old @sizing and @options == old @options
+  // Its two passes are claimed by `way_is_two_passes`, in proved.stet.
+  claim accounts_for_batch(old @bins, @bins, old items, result)
+  claim have_true_reasons(result, Sizer { shape_of: @shape_of }, @bins, @sizing, @options)
   claim terminates
 
   @sort_batch(edit items, way.order)
@@ -204,21 +156,9 @@ pub fn Packer.add_all_by(edit self, take items: List<Item>, way: Way) -> List<Un
 // Adds a batch in the way that leaves the fewest items unplaced, then the fewest bins, and then the
 // least area of bins. It tries all sixteen, so name the winner to repeat a job.
 pub fn Packer.add_all_best(edit self, take items: List<Item>) -> Best<Item> uses nothing {
-  // It keeps the same rules as `add_all`. proved.stet compares it with the named ways.
-  claim every item: Item {
-    times_placed(@bins, item) + result.unplaced.count(left => identical(left.item, item))
-      == times_placed(old @bins, item) + (old items).count_of(item)
-  }
-
-  claim nothing_moved(old @bins, @bins)
-  claim every unplaced in result.unplaced {
-    if @shape_of(unplaced.item) returns shape {
-      is_justified(unplaced.reason, shape, @bins, @sizing.limit, @options)
-    }
-  }
-
-  claim if result.unplaced.size == (old items).size { identical(@bins, old @bins) }
-  claim @sizing == old @sizing and @options == old @options
+  // proved.stet compares it with the named ways.
+  claim accounts_for_batch(old @bins, @bins, old items, result.unplaced)
+  claim have_true_reasons(result.unplaced, Sizer { shape_of: @shape_of }, @bins, @sizing, @options)
   claim terminates
 
   way = best_way(@outline(), items.map(item => @shape_of(item)))

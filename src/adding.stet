@@ -5,38 +5,21 @@ part of rectpack
 // Adds an item, lying as it's held. So a refusal's reason is only about that way up.
 fn Packer.add_held(edit self, take item: Item, hold: Hold) -> Outcome<Item> {
   spec lying = as_held(old @shape_of(item), hold)
-  claim if result is :unplaced(unplaced) {
-    identical(unplaced.item, old item)
-      and identical(self, old self)
-      and is_true_reason(unplaced.reason, lying, @bins, @sizing.limit, @options)
-  }
-
-  claim if result is :placed(spot) { only_gained(old @bins, @bins, old item, spot) }
-  claim nothing_moved(old @bins, @bins)
-  claim every other: Item {
-    times_placed(@bins, other)
-      == times_placed(old @bins, other)
-        + if result is :placed(_) and identical(other, old item) { 1 } else { 0 }
-  }
-
-  claim @sizing == old @sizing and @options == old @options
-  claim if must_refuse(lying, old @bins, @sizing.limit, @options) { result is :unplaced(_) }
-
-  claim if result is :placed(spot) { is_spot_for(spot, lying, old @bins, @sizing, @options) }
-  claim if result is :placed(spot) {
-    bins.grew_to_hold(
-      bin_or_new(old @bins, spot.bin, @sizing, @options),
-      @bins[spot.bin],
-      spot.rect,
-    )
+  claim accounts_for_item(old @bins, @bins, old item, result)
+  claim is_as_chosen(old @bins, @bins, lying, result, @sizing, @options)
+  claim if must_refuse(lying, old @bins, @sizing.limit, @options) {
+    result is :unplaced(_) and identical(self, old self)
   }
 
   piece = held(@shape_of(item), hold)
+  prove piece == lying
   if piece.width < 1 or piece.height < 1 { return :unplaced(Unplaced { item, reason: :no_area }) }
   for index in 0..@bins.size {
     position = bins.find_room(@bins[index], piece) else continue
     spot = spot_at(index, position)
+    prove is_spot_for(spot, lying, @bins, @sizing, @options)
     bins.place(edit @bins[index], item, spot.rect, spot.is_turned)
+    prove only_gained(old @bins, @bins, old item, spot)
     return :placed(spot)
   }
 
@@ -54,8 +37,10 @@ fn Packer.add_held(edit self, take item: Item, hold: Hold) -> Outcome<Item> {
   }
 
   spot = spot_at(@bins.size, position)
+  prove is_spot_for(spot, lying, @bins, @sizing, @options)
   bins.place(edit bin, item, spot.rect, spot.is_turned)
   @bins.push(bin)
+  prove only_gained(old @bins, @bins, old item, spot)
   :placed(spot)
 }
 
@@ -69,20 +54,11 @@ internal fn Packer.offer_each(
   take items: List<Item>,
   hold: Hold,
 ) -> List<Unplaced<Item>> {
-  claim every item: Item {
-    times_placed(@bins, item) + result.count(left => identical(left.item, item))
-      == times_placed(old @bins, item) + (old items).count_of(item)
+  claim accounts_for_batch(old @bins, @bins, old items, result)
+  claim if hold is :free {
+    have_true_reasons(result, Sizer { shape_of: @shape_of }, @bins, @sizing, @options)
   }
 
-  claim nothing_moved(old @bins, @bins)
-  claim hold is not :free or every unplaced in result {
-    if @shape_of(unplaced.item) returns shape {
-      is_justified(unplaced.reason, shape, @bins, @sizing.limit, @options)
-    }
-  }
-
-  claim if result.size == (old items).size { identical(@bins, old @bins) }
-  claim @sizing == old @sizing and @options == old @options
   claim result.size <= (old items).size
 
   // This is why a second pass adds nothing to a free one.
@@ -108,10 +84,8 @@ internal fn Packer.offer_each(
         == times_placed(old @bins, other) + batch[..at].count_of(other)
     }
 
-    invariant hold is not :free or every unplaced in left_over {
-      if @shape_of(unplaced.item) returns shape {
-        is_justified(unplaced.reason, shape, @bins, @sizing.limit, @options)
-      }
+    invariant if hold is :free {
+      have_true_reasons(left_over, Sizer { shape_of: @shape_of }, @bins, @sizing, @options)
     }
 
     invariant if is_futile {

@@ -49,7 +49,6 @@ pub fn Packer.swap(edit self, bin: Int, left: Int, top: Int, take item: Item) ->
     identical(refused.item, old item) and identical(self, old self)
   }
 
-  claim @sizing == old @sizing and @options == old @options
   claim terminates
 
   index = @find_item(bin, left, top) else return :refused(Refused { item, reason: :no_such_item })

@@ -3,6 +3,78 @@
 
 part of rectpack
 
+// The item is either placed just once, at its spot, or handed back with the bins as they were.
+spec fn accounts_for_item<Item: Owned>(
+  before: [Bin<Item>],
+  after: [Bin<Item>],
+  item: Item,
+  outcome: Outcome<Item>,
+) -> Bool {
+  match outcome {
+    :placed(spot) => only_gained(before, after, item, spot) and every other: Item {
+      times_placed(after, other)
+        == times_placed(before, other) + if identical(other, item) { 1 } else { 0 }
+    }
+    :unplaced(unplaced) => identical(unplaced.item, item) and identical(after, before)
+  }
+}
+
+// The piece went where README.md's "How it chooses" says, and its bin grew by the usual steps. Or
+// else it was refused for a true reason.
+spec fn is_as_chosen<Item: Owned>(
+  before: [Bin<Item>],
+  after: [Bin<Item>],
+  piece: Piece,
+  outcome: Outcome<Item>,
+  sizing: Sizing,
+  options: Options,
+) -> Bool {
+  match outcome {
+    :placed(spot) => is_spot_for(spot, piece, before, sizing, options)
+      and spot.bin < after.size
+      and bins.grew_to_hold(
+        bin_or_new(before, spot.bin, sizing, options),
+        after[spot.bin],
+        spot.rect,
+      )
+    :unplaced(unplaced) => is_true_reason(unplaced.reason, piece, before, sizing.limit, options)
+  }
+}
+
+// Every item is placed or handed back, and none is both or appears twice. If they're all handed
+// back, the bins are as they were.
+spec fn accounts_for_batch<Item: Owned>(
+  before: [Bin<Item>],
+  after: [Bin<Item>],
+  items: [Item],
+  unplaced: [Unplaced<Item>],
+) -> Bool {
+  (unplaced.size != items.size or identical(after, before)) and every item: Item {
+    times_placed(after, item) + unplaced.count(left => identical(left.item, item))
+      == times_placed(before, item) + items.count_of(item)
+  }
+}
+
+// The reason for each refusal is true. This asks whether `shape_of` returns, for the same reason
+// that Packer's own claim does.
+spec fn have_true_reasons<Item: Owned>(
+  unplaced: [Unplaced<Item>],
+  sizer: Sizer<Item>,
+  all: [Bin<Item>],
+  sizing: Sizing,
+  options: Options,
+) -> Bool {
+  every left in unplaced {
+    if sizer.shape_of(left.item) returns shape {
+      is_justified(left.reason, shape, all, sizing.limit, options)
+    }
+  }
+}
+
+// This carries `shape_of` to a term. If it were passed bare, a user's release would have to prove
+// its `require` clauses for every item.
+spec data Sizer<Item: Owned> { shape_of: fn(Item) -> Shape }
+
 // What a batch has to come to, however `add_all` goes about it. Only its claim uses this.
 fn Packer.add_one_by_one(edit self, take items: List<Item>) -> List<Unplaced<Item>> {
   @sort_batch(edit items, :longer_side)
