@@ -41,9 +41,14 @@ pub fn best_is_as_named(packer: Packer<Int>, items: List<Int>) -> ProofOnly<Bool
   proof_only(identical(searched, named) and identical(best.unplaced, unplaced))
 }
 
-// No way ranks better than the best, and one that ties with it comes later. This is for the
-// packing that the search tries its ways on, which is what `outline` gives.
-pub fn best_is_unbeaten(original: Packer<Shape>, items: List<Shape>, way: Way) -> ProofOnly<Bool> {
+// On an outline, which is the copy of a packing that the search tries its ways on, no way ranks
+// better than the best, and one that ties with it comes later. That the same is true of the packing
+// itself is only tested, in tests/way_rules.tests.
+pub fn best_wins_on_an_outline(
+  original: Packer<Shape>,
+  items: List<Shape>,
+  way: Way,
+) -> ProofOnly<Bool> {
   claim result
 
   packer = original.outline()

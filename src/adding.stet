@@ -7,6 +7,8 @@ fn Packer.add_held(edit self, take item: Item, hold: Hold) -> Outcome<Item> {
   spec lying = as_held(old @shape_of(item), hold)
   claim accounts_for_item(old @bins, @bins, old item, result)
   claim is_as_chosen(old @bins, @bins, lying, result, @sizing, @options)
+
+  // `offer_each` needs this for its last claim.
   claim if must_refuse(lying, old @bins, @sizing.limit, @options) {
     result is :unplaced(_) and identical(self, old self)
   }
@@ -61,15 +63,16 @@ internal fn Packer.offer_each(
 
   claim result.size <= (old items).size
 
-  // This is why a second pass adds nothing to a free one.
-  spec is_futile = hold is :free
+  // A free pass changes nothing if it has to refuse every item. `way_is_two_passes` in
+  // proved.stet needs this to show that `add_all_by` can skip the pass after a free one.
+  spec must_refuse_all = hold is :free
     and old (every item in items {
       if @shape_of(item) returns shape {
         must_refuse(as_held(shape, :free), @bins, @sizing.limit, @options)
       }
     })
 
-  claim if is_futile {
+  claim if must_refuse_all {
     identical(self, old self)
       and result.size == (old items).size
       and every i, left in result { identical(left.item, (old items)[i]) }
@@ -88,7 +91,7 @@ internal fn Packer.offer_each(
       have_true_reasons(left_over, Sizer { shape_of: @shape_of }, @bins, @sizing, @options)
     }
 
-    invariant if is_futile {
+    invariant if must_refuse_all {
       identical(self, old self)
         and left_over.size == at
         and every i, left in left_over { identical(left.item, batch[i]) }
