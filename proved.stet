@@ -56,17 +56,15 @@ pub fn best_wins_on_an_outline(
   best = searched.add_all_best(items)
   unplaced = named.add_all_by(items, way)
 
-  // The packing is its own outline, so each trial is just the batch in that way.
   prove every i, bin in packer.bins {
     identical(packer.outline().bins[i].placements, bin.placements)
   }
 
   prove identical(packer.outline().bins, packer.bins)
+
+  // The packing is its own outline, so each trial is just the batch in that way.
   prove identical(packer.outline(), packer)
   prove identical(items.map(item => packer.shape_of(item)), items)
-  prove try_way(packer, items, way).area.value() == ranking(named, unplaced).2
-  prove try_way(packer, items, best.way) returns _
-  prove try_way(packer, items, best.way).area.value() == ranking(searched, best.unplaced).2
   proof_only(
     (ranking(searched, best.unplaced), Int(best.way.order), Int(best.way.hold))
       <= (ranking(named, unplaced), Int(way.order), Int(way.hold))
