@@ -16,7 +16,6 @@ import ./src/bin as bins { Piece }
 import ./src/geometry
 import ./src/sizing as sizes
 
-pub type Shape = geometry.Shape
 pub type Length = geometry.Length
 pub type Distance = geometry.Distance
 pub type Extent = geometry.Extent
@@ -25,6 +24,9 @@ pub type Growth = sizes.Growth
 pub type Sizing = sizes.Sizing
 pub type Bin<Item: Owned> = bins.Bin<Item>
 pub type Placement<Item: Owned> = bins.Placement<Item>
+
+// What the packer needs to know about an item.
+pub data Shape { width: Int, height: Int, may_turn: Bool = false }
 
 // Bins that keep one size.
 pub fn fixed(width: Length, height: Length) -> Sizing {

@@ -3,10 +3,9 @@
 
 part layout, choice
 
+import ../rectpack { Shape }
 import ./free_space
-import ./geometry {
-  Distance, Extent, Rect, Shape, are_apart, has_corner, has_size, is_inside, is_within,
-}
+import ./geometry { Distance, Extent, Rect, are_apart, has_corner, has_size, is_inside, is_within }
 import ./sizing { Sizing, further_takes_more, is_called_for, size_to_reach }
 
 // If the item took a quarter turn, the rectangle's width is the item's height.

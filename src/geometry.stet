@@ -3,9 +3,6 @@
 pub type Length = Int where it >= 1
 pub type Distance = Int where it >= 0
 
-// What the packer needs to know about an item.
-pub data Shape { width: Int, height: Int, may_turn: Bool = false }
-
 pub data Extent { width: Length, height: Length }
 
 pub fn Extent.fits_in(self, other: Extent) -> Bool {

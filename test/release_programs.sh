@@ -1,6 +1,6 @@
 #!/bin/sh
-# Releases the programs in user_project/programs, which work out their items' sizes, and checks what
-# they print.
+# Releases the programs in user_project/programs, and checks what they print. Most of them work out
+# their items' sizes.
 set -eu
 . user_project/project.sh
 
@@ -25,3 +25,8 @@ prints "compressed: 12 wide" "bin 0: 9 by 9 at 0,0"
 release "$user/programs/rounded_sprites_in_every_call.stet"
 prints "swapped out: 9 by 9" "bin 0: 12 by 12 at 0,0" "bin 0: 8 by 8 at 12,0" \
   "bin 0: 4 by 4 at 20,0" "bin 0: 4 by 4 at 20,4"
+
+# This comes last, since the record would apply to any later program too.
+cp -R "$user/saved" .
+release "$user/programs/saved_types.stet"
+prints "read back"
